@@ -1,0 +1,30 @@
+// The pieces of a set, and the two masons who lay them.
+
+// `pull` is a brick's lift, or a stone's weight as a negative number.
+pub table Piece | pull: i8 | copies: Size | label: Str {
+  heavy_stone   | -4       | 5            | "-4"
+  middle_stone  | -3       | 5            | "-3"
+  light_stone   | -2       | 5            | "-2"
+  weak_brick    | 1        | 3            | "+1"
+  middle_brick  | 2        | 5            | "+2"
+  strong_brick  | 3        | 7            | "+3"
+}
+
+pub fn Piece.is_brick(self) -> Bool { @pull > 0 }
+
+pub fn Piece.parse(word: Str) -> Piece? { Piece.all.first_where(piece => piece.label == word) }
+
+pub table Mason | title: Str {
+  ash           | "Ash"
+  ivy           | "Ivy"
+}
+
+pub fn Mason.rival(self) -> Mason {
+  if self is :ash { :ivy } else { :ash }
+}
+
+test "a piece's label gives its pull, and reads back" {
+  piece = each(Piece.all)
+  expect piece.label.to_int() == Int(piece.pull)
+  expect Piece.parse(piece.label) == piece
+}

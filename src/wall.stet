@@ -1,0 +1,85 @@
+// The wall: where a piece may be laid, and what it scores there.
+import ./pieces { Mason, Piece }
+import ./places { Place, place_count, rests_on, touches }
+
+// A piece as it was laid. `mortar` is the neighbor that it was joined to then. Later pieces may be
+// joined to this one too.
+pub data Block { piece: Piece, mason: Mason, place: Place, mortar: Place? }
+
+pub type Wall { pub readonly cells: [Block?; place_count] }
+  claim every place in 0..place_count {
+    if @cells[place] is some(block) { block.place == place and is_sound(@cells, block) }
+  }
+
+// A block hangs over no gap, and its mortar holds a neighbor that's there. No brick is loose.
+pub spec fn is_sound(cells: [Block?; place_count], block: Block) -> Bool {
+  (every lower in 0..place_count {
+    if rests_on(block.place, lower) { cells[lower] is not none }
+  })
+    and if block.mortar is some(other) {
+      touches(block.place, other) and cells[other] is not none
+    } else {
+      not block.piece.is_brick()
+    }
+}
+
+// The reasons why a block can't be laid.
+pub table Flaw | message: Str {
+  taken        | "That place is taken."
+  unsupported  | "A piece can't be laid over a gap."
+  loose_brick  | "A brick has to be mortared. After its place, name a piece that it touches."
+  no_neighbor  | "Mortar needs a piece that's beside or under the new one."
+}
+
+pub fn Wall.new() -> Wall { Wall { cells: [none; place_count] } }
+
+pub fn Wall.has(self, place: Place) -> Bool { @cells[place] is not none }
+
+pub fn Wall.blocks(self) -> List<Block> { @cells.filter_map(cell => cell) }
+
+fn Wall.supports(self, place: Place) -> Bool {
+  every lower in 0..place { @has(lower) or not rests_on(place, lower) }
+}
+
+// Returns the places where a piece could go next.
+pub fn Wall.open_places(self) -> List<Place> {
+  var open = List<Place>()
+  for place in 0..place_count {
+    if not @has(place) and @supports(place) { open.push(place) }
+  }
+
+  open
+}
+
+pub fn Wall.flaw(self, block: Block) -> Flaw? {
+  claim (result is none) == (not @has(block.place) and is_sound(@cells, block))
+
+  if @has(block.place) { return :taken }
+  if not @supports(block.place) { return :unsupported }
+  if block.mortar is some(other) {
+    if not (touches(block.place, other) and @has(other)) { return :no_neighbor }
+  } else if block.piece.is_brick() {
+    return :loose_brick
+  }
+
+  none
+}
+
+pub fn Wall.lay(edit self, block: Block) {
+  proved require @flaw(block) is none
+  claim @cells == (old @cells).with_item_at(block.place, block)
+
+  @cells[block.place] = block
+}
+
+pub fn Block.points(self) -> Int { places.course(@place) }
+
+// A piece scores more than one that it rests on, and even the lowest scores something.
+pub proof fn higher_scores_more(upper: Block, lower: Block) {
+  require rests_on(upper.place, lower.place)
+  claim upper.points() > lower.points() > 0
+}
+
+pub fn Wall.score(self, mason: Mason) -> Int {
+  @cells.sum(cell => if cell is some(block) and block.mason == mason { block.points() } else { 0 })
+}
