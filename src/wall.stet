@@ -83,3 +83,29 @@ pub proof fn higher_scores_more(upper: Block, lower: Block) {
 pub fn Wall.score(self, mason: Mason) -> Int {
   @cells.sum(cell => if cell is some(block) and block.mason == mason { block.points() } else { 0 })
 }
+
+// A set of the wall's pieces, which is true at each one's place.
+pub type Group = [Bool; place_count]
+
+pub fn Wall.pull(self, place: Place) -> Int {
+  if @cells[place] is some(block) { block.piece.pull } else { 0 }
+}
+
+// A rising piece must lift everything that rests on it or is mortared to it.
+pub fn Wall.must_lift(self, rising: Place, other: Place) -> Bool {
+  @cells[rising] is some(a)
+    and @cells[other] is some(b)
+    and (rests_on(other, rising) or a.mortar == other or b.mortar == rising)
+}
+
+// A group is free to rise if it has all that any of its pieces must lift.
+pub spec fn is_free(wall: Wall, group: Group) -> Bool {
+  (every place in 0..place_count {
+    if group[place] { wall.has(place) }
+  })
+    and every a in 0..place_count {
+      every b in 0..place_count {
+        if group[a] and wall.must_lift(a, b) { group[b] }
+      }
+    }
+}
