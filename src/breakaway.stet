@@ -2,8 +2,9 @@
 //
 // The search tries every group that is free to rise. There are at most about a thousand, since a
 // group is all that's above one zigzag line across the wall, and that line may cut no mortar.
+import ./pieces { Piece }
 import ./places { Place, place_count, rests_on }
-import ./wall { Group, Wall, is_free }
+import ./wall { Block, Group, Wall, count_in, is_free }
 
 // A group's lift, less its weight.
 pub spec fn net_lift(wall: Wall, group: Group) -> Int {
@@ -23,11 +24,63 @@ spec fn is_part_of(part: Group, whole: Group) -> Bool {
   }) and any place in 0..place_count { whole[place] and not part[place] }
 }
 
+// Lets a section break away if one can, and returns its blocks.
+pub fn tear(edit wall: Wall) -> List<Block> {
+  claim is_settled(wall)
+
+  // Just the group that `find` gives leaves the wall, and every piece of it is returned.
+  claim every place in 0..place_count {
+    wall.cells[place] == if find(old wall)[place] { none } else { (old wall).cells[place] }
+  }
+
+  claim every piece: Piece {
+    count_in(wall.cells, piece) + result.count(block => block.piece == piece)
+      == count_in((old wall).cells, piece)
+  }
+
+  spec before = wall
+  group = find(wall)
+  section = wall.remove(group)
+  prove every other: Group {
+    if is_free(wall, other) { net_lift(wall, other) <= 0 }
+  } by {
+    could_have_joined(before, group, wall, other)
+  }
+
+  section
+}
+
+// One tear is enough. A group that's free after it could have left with the section, so if it had
+// lift to spare, the section wasn't the one that pulled hardest.
+proof fn could_have_joined(before: Wall, section: Group, after: Wall, other: Group) {
+  require is_free(before, section) and is_free(after, other)
+  require every place in 0..place_count {
+    after.cells[place] == if section[place] { none } else { before.cells[place] }
+  }
+
+  claim is_free(before, union(section, other))
+  claim net_lift(before, union(section, other))
+    == net_lift(before, section) + net_lift(after, other)
+}
+
+spec fn union(a: Group, b: Group) -> Group {
+  claim every place in 0..place_count { result[place] == (a[place] or b[place]) }
+
+  var both = a
+  for place in 0..place_count { both[place] = a[place] or b[place] }
+  both
+}
+
 const no_pieces: Group = [false; place_count]
 
 // Returns the group that breaks away, which is empty if the wall holds.
 pub fn find(wall: Wall) -> Group {
   claim is_free(wall, result)
+
+  // No piece leaves unless its group's lift beats its weight.
+  claim every place in 0..place_count {
+    if result[place] { net_lift(wall, result) > 0 }
+  }
 
   // No free group pulls harder, and it takes along no piece that it could leave at no loss.
   claim every other: Group {

@@ -3,10 +3,7 @@ import ./helpers { wall_of }
 import ./pieces { Piece }
 import ./wall { Block }
 
-fn escapes(wall: Wall) -> Text {
-  group = find(wall)
-  names(wall.blocks().filter(block => group[block.place]))
-}
+fn escapes(take wall: Wall) -> Text { names(tear(edit wall)) }
 
 fn names(blocks: [Block]) -> Text { blocks.map(block => places.name(block.place)).join(" ") }
 
@@ -68,4 +65,6 @@ test "it finds the same group as trying every subset" (seed: u32) {
   }
 
   expect escapes(wall) == model_escapes(wall.blocks())
+  _ = tear(edit wall)
+  expect model_escapes(wall.blocks()) == ""
 }

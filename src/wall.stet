@@ -109,3 +109,40 @@ pub spec fn is_free(wall: Wall, group: Group) -> Bool {
       }
     }
 }
+
+// How many pieces of this kind are in the wall.
+pub spec fn count_in(cells: [Block?], piece: Piece) -> Int {
+  cells.count(cell => cell is some(block) and block.piece == piece)
+}
+
+// Takes a group out of the wall, and returns its blocks.
+pub fn Wall.remove(edit self, group: Group) -> List<Block> {
+  proved require is_free(self, group)
+  claim every place in 0..place_count {
+    @cells[place] == if group[place] { none } else { (old @cells)[place] }
+  }
+
+  claim every piece: Piece {
+    count_in(@cells, piece) + result.count(block => block.piece == piece)
+      == count_in(old @cells, piece)
+  }
+
+  var removed = List<Block>()
+  for place in 0..place_count {
+    invariant every at in 0..place_count {
+      @cells[at] == if at < place and group[at] { none } else { (old @cells)[at] }
+    }
+
+    invariant every piece: Piece {
+      count_in(@cells, piece) + removed.count(block => block.piece == piece)
+        == count_in(old @cells, piece)
+    }
+
+    if group[place] and @cells[place] is some(block) {
+      removed.push(block)
+      @cells[place] = none
+    }
+  }
+
+  removed
+}
