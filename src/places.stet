@@ -12,6 +12,8 @@ pub const place_count = 32
 
 pub type Place = Int where 0 <= it < place_count
 
+pub const all: List<Place> = List.filled_by(place_count, place => Place(place))
+
 // The course on the ground is number 1.
 pub fn course(place: Place) -> Int { 2 * place / column_count + 1 }
 
@@ -31,10 +33,4 @@ pub fn touches(a: Place, b: Place) -> Bool {
 
 pub fn name(place: Place) -> Text { "{Char(u8('a' + column(place)))}{course(place)}" }
 
-pub fn parse(word: Str) -> Place? {
-  for place in 0..place_count {
-    if name(place) == word { return place }
-  }
-
-  none
-}
+pub fn parse(word: Str) -> Place? { all.first_where(place => name(place) == word) }

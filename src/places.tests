@@ -1,10 +1,6 @@
 fn neighbors(word: Str) -> Text {
   place = parse(word) else panic("no such place")
-  List
-    .filled_by(place_count, at => at)
-    .filter(at => touches(place, at))
-    .map(at => name(at))
-    .join(" ")
+  all.filter(at => touches(place, at)).map(at => name(at)).join(" ")
 }
 
 test "a place touches up to six others, and none around the wall's end" {

@@ -35,6 +35,8 @@ pub fn Wall.new() -> Wall { Wall { cells: [none; place_count] } }
 
 pub fn Wall.has(self, place: Place) -> Bool { @cells[place] is not none }
 
+pub fn Wall.is_bare(self) -> Bool { @cells.all(cell => cell is none) }
+
 pub fn Wall.blocks(self) -> List<Block> { @cells.filter_map(cell => cell) }
 
 fn Wall.supports(self, place: Place) -> Bool {
@@ -43,12 +45,12 @@ fn Wall.supports(self, place: Place) -> Bool {
 
 // Returns the places where a piece could go next.
 pub fn Wall.open_places(self) -> List<Place> {
-  var open = List<Place>()
-  for place in 0..place_count {
-    if not @has(place) and @supports(place) { open.push(place) }
-  }
+  places.all.filter(place => not @has(place) and @supports(place))
+}
 
-  open
+// Returns the pieces that touch a place.
+pub fn Wall.neighbors(self, place: Place) -> List<Place> {
+  places.all.filter(other => @has(other) and touches(place, other))
 }
 
 pub fn Wall.flaw(self, block: Block) -> Flaw? {

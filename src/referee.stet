@@ -1,0 +1,250 @@
+// The state of a game, and the one function that changes it.
+import random
+import ./breakaway { is_settled }
+import ./pieces { Mason, Piece }
+import ./places { Place, place_count }
+import ./wall { Block, Flaw, Wall, count_in }
+
+// How many pieces at the front of the supply a mason may choose from.
+const offer_size = 3
+
+pub type Source = supply | hand
+pub data Lay { source: Source, piece: Piece, place: Place, mortar: Place? }
+pub type Move = lay(Lay) | grab(Piece) | let_go
+
+// After a breakaway, the mason who set it off may catch a piece, and then the other may.
+pub table Phase | catches_left: Int {
+  laying        | 0
+  first_catch   | 2
+  second_catch  | 1
+}
+
+// `is_resting` says that its mason's last piece came from it, so that the next one can't. Without
+// that, the masons could launch and catch the same two pieces forever.
+pub data Hand { pieces: List<Piece> = [], is_resting: Bool = false }
+
+pub type Refusal =
+  | game_over
+  | must_catch_first
+  | nothing_to_catch
+  | not_rising
+  | not_on_offer
+  | not_in_hand
+  | hand_is_resting
+  | flawed(Flaw)
+
+pub type Game {
+  pub readonly supply: List<Piece>,
+  pub readonly wall: Wall,
+  pub readonly hands: [Hand; 2],
+  pub readonly rising: List<Block>,  // These are in the sky, but still within reach.
+  pub readonly sky: List<Piece>,     // These are gone for good.
+  pub readonly mover: Mason,
+  pub readonly phase: Phase,
+}
+  // No group that is free to rise has more lift than weight.
+  claim is_settled(@wall)
+  // Every piece of the set is in the supply, the wall, a hand or the sky.
+  claim every piece: Piece {
+    @supply.count_of(piece)
+        + count_in(@wall.cells, piece)
+        + @hands[0].pieces.count_of(piece)
+        + @hands[1].pieces.count_of(piece)
+        + @rising.count(block => block.piece == piece)
+        + @sky.count_of(piece)
+      == piece.copies
+  }
+  // Only the latest section is within reach.
+  claim if @phase is :laying { @rising.is_empty() }
+
+fn whole_set() -> List<Piece> {
+  claim every piece: Piece { result.count_of(piece) == piece.copies }
+
+  Piece.all.flat_map(piece => List.filled(piece.copies, piece))
+}
+
+pub fn Game.new(edit rng: random.Rng) -> Game {
+  var supply = whole_set()
+  rng.shuffle(edit supply)
+  Game {
+    supply,
+    wall: Wall.new(),
+    hands: [Hand {}, Hand {}],
+    rising: [],
+    sky: [],
+    mover: :ash,
+    phase: :laying,
+  }
+}
+
+pub fn Game.hand(self, mason: Mason) -> read Hand { @hands[Int(mason)] }
+
+// Whether the piece at this position in the supply may be taken. A brick can't start a wall, so on
+// bare ground the first stone is on offer wherever it is.
+pub fn Game.is_on_offer(self, position: Size) -> Bool {
+  position < offer_size
+    or (@wall.is_bare() and @supply.find_where(piece => not piece.is_brick()) == position)
+}
+
+// Returns why the mover can't take this piece, or none if they can.
+pub fn Game.refusal_to_take(self, source: Source, piece: Piece) -> Refusal? {
+  match source {
+    :supply => if @supply.find(piece) is some(at) and @is_on_offer(at) {
+      none
+    } else {
+      :not_on_offer
+    }
+    :hand if not @hand(@mover).pieces.has(piece) => :not_in_hand
+    :hand => if @hand(@mover).is_resting { :hand_is_resting } else { none }
+  }
+}
+
+// Whether the ground is bare, and the mover has no stone to start again with.
+pub fn Game.is_stuck(self) -> Bool {
+  @wall.is_bare()
+    and Piece.all.all(
+      piece => piece.is_brick()
+        or Source.all.all(source => @refusal_to_take(source, piece) is not none)
+    )
+}
+
+pub fn Game.is_over(self) -> Bool { @phase is :laying and (@supply.is_empty() or @is_stuck()) }
+
+fn Lay.block(self, mason: Mason) -> Block {
+  Block { piece: @piece, mason, place: @place, mortar: @mortar }
+}
+
+fn Game.is_rising(self, piece: Piece) -> Bool { @rising.any(block => block.piece == piece) }
+
+// Returns why a move isn't allowed, or none if it is.
+pub fn Game.refusal(self, move: Move) -> Refusal? {
+  // Any piece of a rising section may be caught, and no other.
+  claim if move is :grab(piece) {
+    (result is none) == any block in @rising { block.piece == piece }
+  }
+
+  if @is_over() { return :game_over }
+  match move {
+    :lay(_) if @phase is not :laying => :must_catch_first
+    :lay(lay) => @refusal_to_take(lay.source, lay.piece)
+      else @wall.flaw(lay.block(@mover)).map(flaw => Refusal.flawed(flaw))
+    :grab(_) | :let_go if @phase is :laying => :nothing_to_catch
+    :grab(piece) => if @is_rising(piece) { none } else { :not_rising }
+    :let_go => none
+  }
+}
+
+// The most moves that the game can still last.
+pub spec fn moves_left(game: Game) -> Int {
+  3 * (2 * game.supply.size + game.hands.count(hand => not hand.is_resting))
+    + game.phase.catches_left
+}
+
+pub fn Game.play(edit self, move: Move) {
+  proved require @refusal(move) is none
+
+  // Every game ends.
+  claim 0 <= moves_left(self) < moves_left(old self)
+
+  // A hand only gains the piece that its own mason catches.
+  claim every mason: Mason {
+    if move is :grab(caught) and mason == old @mover {
+      @hand(mason).pieces == (old self).hand(mason).pieces + [caught]
+    } else {
+      every piece: Piece {
+        @hand(mason).pieces.count_of(piece) <= (old self).hand(mason).pieces.count_of(piece)
+      }
+    }
+  }
+
+  // The masons take turns to lay, and each gets just one chance at a section.
+  claim match old @phase {
+    :laying if @rising.is_empty() => @phase is :laying and @mover != old @mover
+    :laying => @phase is :first_catch and @mover == old @mover
+    :first_catch => @phase is :second_catch and @mover != old @mover and @wall == old @wall
+    :second_catch => @phase is :laying and @mover == old @mover and @wall == old @wall
+  }
+
+  match move {
+    :lay(lay) => @lay(lay)
+    :grab(piece) => {
+      @grab(piece)
+      @end_catch()
+    }
+    :let_go => @end_catch()
+  }
+}
+
+fn Game.lay(edit self, lay: Lay) {
+  proved require @refusal(:lay(lay)) is none
+
+  // The wall gains the new piece, and loses just the group that the breakaway test finds.
+  spec raised = with_block(old @wall, lay.block(old @mover))
+  claim every place in 0..place_count {
+    @wall.cells[place] == if breakaway.find(raised)[place] { none } else { raised.cells[place] }
+  }
+
+  edit hand = @hands[Int(@mover)]
+  hand.is_resting = lay.source is :hand
+  edit pile = if lay.source is :hand { hand.pieces } else { @supply }
+  _ = pile.remove(pile.find(lay.piece) else panic("the piece isn't in its pile"))
+
+  @wall.lay(lay.block(@mover))
+  @rising = breakaway.tear(edit @wall)
+  if @rising.is_empty() { @mover = @mover.rival() } else { @phase = :first_catch }
+}
+
+spec fn with_block(wall: Wall, block: Block) -> Wall {
+  var raised = wall
+  if wall.flaw(block) is none { raised.lay(block) }
+  raised
+}
+
+fn Game.grab(edit self, piece: Piece) {
+  at = @rising.find_where(block => block.piece == piece) else panic("the piece isn't rising")
+  @hands[Int(@mover)].pieces.push(@rising.remove(at).piece)
+}
+
+fn Game.end_catch(edit self) {
+  if @phase is :first_catch {
+    @phase = :second_catch
+    @mover = @mover.rival()
+  } else {
+    @phase = :laying
+    for block in @rising { @sky.push(block.piece) }
+    @rising.clear()
+  }
+}
+
+// Returns every move that the mover may make, with the highest places first.
+pub fn Game.legal_moves(self) -> List<Move> {
+  claim every move in result { @refusal(move) is none }
+
+  moves = if @phase is :laying {
+    @likely_lays()
+  } else {
+    Piece.all.map(piece => Move.grab(piece)) + [Move.let_go]
+  }
+
+  moves.filter(move => @refusal(move) is none)
+}
+
+// Narrows down the lays that are worth asking `refusal` about.
+fn Game.likely_lays(self) -> List<Move> {
+  var moves = List<Move>()
+  for place in reverse @wall.open_places() {
+    neighbors = @wall.neighbors(place)
+    for source in Source.all {
+      for piece in Piece.all {
+        if @refusal_to_take(source, piece) is not none { continue }
+        moves.push(:lay(Lay { source, piece, place, mortar: none }))
+        for mortar in neighbors { moves.push(:lay(Lay { source, piece, place, mortar })) }
+      }
+    }
+  }
+
+  moves
+}
+
+// Returns a mason's score, less their rival's.
+pub fn Game.lead(self, mason: Mason) -> Int { @wall.score(mason) - @wall.score(mason.rival()) }

@@ -1,0 +1,120 @@
+import ./helpers { piece_named, place_named }
+import ./places
+
+// Starts a game whose supply is just these pieces. The rest of the set is in the sky.
+fn game_with(labels: Str) -> Game {
+  var rng = random.new(0)
+  var game = Game.new(edit rng)
+  game.supply = labels.words().map(label => piece_named(label))
+  game.sky = Piece.all.flat_map(
+    piece => List.filled(piece.copies - game.supply.count(other => other == piece), piece)
+  )
+  game
+}
+
+// Reads a move such as "+3 c1 a1".
+fn lay_of(text: Str, source: Source = :supply) -> Move {
+  words = text.words().list()
+  mortar = words.get(2).map(name => place_named(name))
+  :lay(Lay { source, piece: piece_named(words[0]), place: place_named(words[1]), mortar })
+}
+
+fn Game.play_all(edit self, moves: [Move]) {
+  for move in moves {
+    expect @refusal(move) is none
+    @play(move)
+  }
+}
+
+test "the first three pieces are on offer, and on bare ground so is the first stone" {
+  var game = game_with("+1 +2 +1 +3 -4 -2")
+  expect game.refusal(lay_of("-2 a1")) == :not_on_offer
+  game.play_all([lay_of("-4 a1")])
+  expect game.refusal(lay_of(each("-2 c1", "+3 c1 a1"))) == :not_on_offer
+  expect game.refusal(lay_of("+2 c1")) == :flawed(:loose_brick)
+  expect game.refusal(lay_of("+2 c1 a1", :hand)) == :not_in_hand
+  game.play_all([lay_of("+2 c1 a1")])
+  expect game.refusal(lay_of("+3 e1 c1")) is none
+}
+
+test "each mason may catch one piece of a section, and the rest is lost" {
+  var game = game_with("-4 +1 +2 +3 -2 -2")
+  lost_before = game.sky.size
+  game.play_all([lay_of("-4 a1"), lay_of("+1 c1 a1"), lay_of("+2 b2 a1")])
+  expect game.lead(:ash) == 2
+  expect game.refusal(:grab(:weak_brick)) == :nothing_to_catch
+
+  game.play_all([lay_of("+3 a3 b2")])
+  expect game.wall.is_bare() and game.rising.size == 4 and game.mover == :ivy
+  expect game.refusal(lay_of("-2 a1")) == :must_catch_first
+  game.play_all([:grab(:strong_brick)])
+  expect game.refusal(:grab(:strong_brick)) == :not_rising
+  game.play_all([:let_go])
+
+  expect game.refusal(:grab(:weak_brick)) == :nothing_to_catch
+  expect game.hand(:ivy).pieces == [:strong_brick] and game.hand(:ash).pieces.is_empty()
+  expect game.sky[lost_before..] == [:heavy_stone, :weak_brick, :middle_brick]
+  expect game.mover == :ash and game.lead(:ash) == 0
+}
+
+test "a mason can't lay from their hand twice running" {
+  var game = game_with("-2 +3 -2 +3 -4 -4 -4 -4")
+  for _ in 0..2 {
+    game.play_all([lay_of("-2 a1"), lay_of("+3 c1 a1"), :grab(:strong_brick), :grab(:light_stone)])
+  }
+
+  game.play_all([lay_of("-2 a1", :hand), lay_of("-4 c1")])
+  expect game.refusal(lay_of("-2 e1", :hand)) == :hand_is_resting
+  game.play_all([lay_of("-4 e1"), lay_of("-4 g1"), lay_of("-2 i1", :hand)])
+}
+
+test "the game ends with the supply, after any catches" {
+  var game = game_with("-4 -2 +3")
+  game.play_all([
+    lay_of("-4 i1"),
+    lay_of("-2 a1"),
+    lay_of("+3 c1 a1"),
+    :grab(:light_stone),
+    :let_go,
+  ])
+  expect game.is_over() and game.lead(:ash) == 1
+  expect game.refusal(lay_of("-2 a1", :hand)) == :game_over
+}
+
+test "the game ends if the ground is bare and the mover has no stone" {
+  var game = game_with("-2 +3 +1")
+  catches_stone = each(true, false)
+  game.play_all([lay_of("-2 a1"), lay_of("+3 c1 a1"), :let_go])
+  game.play_all([if catches_stone { :grab(:light_stone) } else { :let_go }])
+  expect game.is_over() == not catches_stone
+}
+
+test "the wall has room for the whole set" { expect whole_set().size <= place_count }
+
+fn count_allowed_moves(game: Game) -> Int {
+  var count = if game.refusal(:let_go) is none { 1 } else { 0 }
+  for piece in Piece.all {
+    if game.refusal(:grab(piece)) is none { count += 1 }
+    for place in places.all {
+      for mortar in -1..place_count {
+        count += Source.all.count(
+          source => game.refusal(:lay(Lay { source, piece, place, mortar: Place.of(mortar) }))
+            is none
+        )
+      }
+    }
+  }
+
+  count
+}
+
+test "every allowed move is listed, and there's one until the game is over" (seed: u32) {
+  var rng = random.new(seed)
+  var game = Game.new(edit rng)
+  while rng.choice(game.legal_moves()) is some(move) {
+    if rng.chance(0.1) { expect game.legal_moves().size == count_allowed_moves(game) }
+    game.play(move)
+  }
+
+  expect game.is_over()
+}
