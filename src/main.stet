@@ -1,7 +1,5 @@
 // Bricks That Float Away: a building duel for the terminal.
-import ./places
+import ./picture
 import ./wall { Wall }
 
-fn main() {
-  Console.print(Wall.new().open_places().map(place => places.name(place)).join(" "))
-}
+fn main() { Console.print(picture.of_wall(Wall.new())) }
