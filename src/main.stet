@@ -1,5 +1,25 @@
 // Bricks That Float Away: a building duel for the terminal.
-import ./picture
-import ./wall { Wall }
+import cli
+import io
+import random
+import ./referee { Game }
+import ./session
 
-fn main() { Console.print(picture.of_wall(Wall.new())) }
+// A building duel with buoyant bricks and heavy stones.
+data Options {
+  seed: Int?,  // repeat the game that had this seed
+}
+
+Options is cli.Cli { seed as "--seed N" }
+
+// A fresh seed is kept short, so that it's easy to type again.
+const fresh_seeds = 1_000_000
+
+fn main() -> u8 {
+  options = cli.read<Options>("bricks") catch e { return cli.report(e) }
+  seed = options.seed else Random.below(fresh_seeds)
+  var rng = random.new(seed)
+  session.run(Game.new(edit rng)) catch e { return io.report(1, "bricks: {e}") }
+  Console.print("For the same supply again, use --seed {seed}.")
+  0
+}

@@ -140,7 +140,17 @@ pub spec fn moves_left(game: Game) -> Int {
     + game.phase.catches_left
 }
 
-pub fn Game.play(edit self, move: Move) {
+// Returns the game that a move leads to. Real moves and forecasts are both made by this, so they
+// can't disagree.
+pub fn Game.after(self, move: Move) -> Game {
+  proved require @refusal(move) is none
+
+  var next = copy self
+  next.play(move)
+  next
+}
+
+fn Game.play(edit self, move: Move) {
   proved require @refusal(move) is none
 
   // Every game ends.

@@ -1,0 +1,58 @@
+// Reads what a player types, and writes a move in the same words.
+import ./pieces { Piece }
+import ./places { Place }
+import ./referee { Lay, Move, Source }
+
+pub type Command = play(Move) | preview(Move) | help | quit
+
+pub table Mistake | message: Str {
+  unknown_command | "That isn't a move. Type help to see what you can do."
+  unknown_piece   | "A piece is a stone (-4, -3, -2) or a brick (+1, +2, +3)."
+  unknown_place   | "There's no such place. Use the names in the picture, such as a1 or b2."
+}
+
+pub fn parse(line: Str) -> Command {
+  lowered = line.lower_ascii()
+  words = lowered.words().list()
+  match words {
+    ["help" | "?"] => :help
+    ["quit" | "q"] => :quit
+    ["try", ..] => :preview(parse_move(words[1..]))
+    else => :play(parse_move(words))
+  }
+}
+
+fn parse_move(words: [Str]) -> Move {
+  match words {
+    ["pass"] => :let_go
+    ["catch", word] => :grab(parse_piece(word))
+    ["hand", ..] => :lay(parse_lay(:hand, words[1..]))
+    else => :lay(parse_lay(:supply, words))
+  }
+}
+
+fn parse_lay(source: Source, words: [Str]) -> Lay {
+  if not 2 <= words.size <= 3 { fail Mistake.unknown_command }
+  Lay {
+    source,
+    piece: parse_piece(words[0]),
+    place: parse_place(words[1]),
+    mortar: if words.get(2) is some(word) { parse_place(word) } else { none },
+  }
+}
+
+fn parse_piece(word: Str) -> Piece { Piece.parse(word) else fail Mistake.unknown_piece }
+
+fn parse_place(word: Str) -> Place { places.parse(word) else fail Mistake.unknown_place }
+
+pub fn spell(move: Move) -> Text {
+  match move {
+    :let_go => "pass"
+    :grab(piece) => "catch {piece.label}"
+    :lay(lay) => {
+      source = if lay.source is :hand { "hand " } else { "" }
+      mortar = if lay.mortar is some(other) { " {places.name(other)}" } else { "" }
+      "{source}{lay.piece.label} {places.name(lay.place)}{mortar}"
+    }
+  }
+}

@@ -1,0 +1,75 @@
+// These tests run the real main on a simulated machine.
+import server/scenarios { run_command }
+
+fn with_program(scene: fn()) { scenarios.run(main, autostart: false, scene) }
+
+// Two people play, and the supply begins +3 +3 -3 -3 -2 -2.
+fn transcript(input: Str) -> Text {
+  outcome = run_command("--seed 1", input: input)
+  expect outcome.exit_code == 0 and outcome.stderr == ""
+  outcome.stdout
+}
+
+test "one brick tears a section away, and both masons may catch" with scenarios {
+  with_program(() => {
+    output = transcript("-3 a1\n+3 c1 a1\ntry +3 b2 a1\n+3 b2 a1\ncatch -3\npass\nquit\n")
+    expect output.cut_text("That would launch ").1 == """
+      a1 c1 b2, leaving Ash 0, Ivy 0.
+      Ash, lay a piece (such as -3 b2):
+      Ash lays a +3 brick at b2, mortared to a1.
+      Lift 6 beats weight 3, and 3 pieces tear away! Ash loses 3 and Ivy loses 1.
+
+             ┌─────────────┐
+             │  b2 Ash +3  │
+      ┌──────┴─███──┬──────┴──────┐
+      │░ a1 Ash -3 ░█  c1 Ivy +3  │
+      └─────────────┴─────────────┘
+          ↑  ↑  ↑       ↑  ↑  ↑
+
+
+      ───────────────────────────────────────────────────────────────────────
+
+      Ash, catch one of -3 +3 (such as catch -3), or pass:
+      Ash catches a -3.
+      Ivy, catch one of +3 (such as catch +3), or pass:
+      Ivy lets it go.
+
+            a1            c1            e1            g1            i1
+      ───────────────────────────────────────────────────────────────────────
+      Ash    0 points, holding -3
+      Ivy    0 points
+      Sky    2 pieces
+      Offer  -3 -2 -2
+      Then   -4 +2 +3 -4 +1 -4 -3 +3 -2 -3 +2 +3 +3 +3 -2 +2 -3 -4 -4 +2
+      Then   -2 +1 +1 +2
+
+      Ivy, lay a piece (such as -3 i1):
+      Ivy puts down the trowel, and the wall is left unfinished.
+      For the same supply again, use --seed 1.
+
+      """
+  })
+}
+
+test "a refused or tried move costs no turn" with scenarios {
+  (line, answer) = each(
+    ("", "That isn't a move."),
+    ("-4 a1", "That piece isn't on offer."),
+    ("+3 a1", "A brick has to be mortared."),
+    ("-3 b2", "A piece can't be laid over a gap."),
+    ("hand -3 a1", "That piece isn't in your hand."),
+    ("pass", "Nothing is rising"),
+    ("try +3 a1 c1", "Mortar needs a piece"),
+    ("try -3 a1", "The wall would hold: Ash 1, Ivy 0."),
+    ("help", "BRICKS THAT FLOAT AWAY"),
+  )
+  with_program(() => {
+    output = transcript("{line}\n-3 a1\n")
+    expect output.contains("):\n{answer}")
+    expect output.contains("Ash lays a -3 stone at a1.")
+  })
+}
+
+test "a wrong option is refused" with scenarios {
+  with_program(() => { expect run_command("--seed many").exit_code == 2 })
+}
