@@ -3,14 +3,16 @@ import cli
 import io
 import random
 import ./referee { Game }
-import ./session
+import ./session { Player }
 
 // A building duel with buoyant bricks and heavy stones.
 data Options {
-  seed: Int?,  // repeat the game that had this seed
+  ash: Player = :human,       // who plays Ash, and goes first
+  ivy: Player = :journeyman,  // who plays Ivy
+  seed: Int?,                 // repeat the game that had this seed
 }
 
-Options is cli.Cli { seed as "--seed N" }
+Options is cli.Cli { ash as "--ash", ivy as "--ivy", seed as "--seed N" }
 
 // A fresh seed is kept short, so that it's easy to type again.
 const fresh_seeds = 1_000_000
@@ -19,7 +21,11 @@ fn main() -> u8 {
   options = cli.read<Options>("bricks") catch e { return cli.report(e) }
   seed = options.seed else Random.below(fresh_seeds)
   var rng = random.new(seed)
-  session.run(Game.new(edit rng)) catch e { return io.report(1, "bricks: {e}") }
+  game = Game.new(edit rng)
+  session.run(game, [options.ash, options.ivy], edit rng) catch e {
+    return io.report(1, "bricks: {e}")
+  }
+
   Console.print("For the same supply again, use --seed {seed}.")
   0
 }

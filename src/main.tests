@@ -5,7 +5,7 @@ fn with_program(scene: fn()) { scenarios.run(main, autostart: false, scene) }
 
 // Two people play, and the supply begins +3 +3 -3 -3 -2 -2.
 fn transcript(input: Str) -> Text {
-  outcome = run_command("--seed 1", input: input)
+  outcome = run_command("--seed 1 --ivy human", input: input)
   expect outcome.exit_code == 0 and outcome.stderr == ""
   outcome.stdout
 }
@@ -61,6 +61,7 @@ test "a refused or tried move costs no turn" with scenarios {
     ("pass", "Nothing is rising"),
     ("try +3 a1 c1", "Mortar needs a piece"),
     ("try -3 a1", "The wall would hold: Ash 1, Ivy 0."),
+    ("hint", "A master would play: -"),
     ("help", "BRICKS THAT FLOAT AWAY"),
   )
   with_program(() => {
@@ -70,6 +71,16 @@ test "a refused or tried move costs no turn" with scenarios {
   })
 }
 
+test "the computer plays Ivy by default, and a hint doesn't change its reply" with scenarios {
+  with_program(() => {
+    plain = run_command("--seed 1", input: "-3 a1\n").stdout
+    hinted = run_command("--seed 1", input: "hint\n-3 a1\n").stdout
+    expect plain.contains("Ivy lays")
+    expect plain.cut_text("Ash lays").1 == hinted.cut_text("Ash lays").1
+  })
+}
+
 test "a wrong option is refused" with scenarios {
-  with_program(() => { expect run_command("--seed many").exit_code == 2 })
+  arguments = each("--seed many", "--ivy wizard")
+  with_program(() => { expect run_command(arguments).exit_code == 2 })
 }

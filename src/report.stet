@@ -22,7 +22,7 @@ pub const rules = """
     hand +3 e1 c1    lay a piece that you caught, but not on two turns running
     catch -4, pass   catch a piece of a rising section, or let it go
     try +3 e1 c1     see what a move would do, without making it
-    help, quit
+    hint, help, quit
   """
 
 const pieces_per_line = 20

@@ -1,15 +1,28 @@
 // Runs a game at the terminal, a line at a time.
 import io
+import random
 import ./commands
+import ./computer
 import ./referee { Game, Move }
 import ./report
 
-pub fn run(take game: Game) {
+// `lookahead` is how many turns the computer searches, to move for this player or give them a hint.
+pub table Player | lookahead: Int {
+  human          | 4
+  apprentice     | 1
+  journeyman     | 2
+  master         | 4
+}
+
+// The players are Ash's and then Ivy's.
+pub fn run(take game: Game, players: [Player; 2], edit rng: random.Rng) {
   var input = io.stdin()
   Console.print("{report.rules}\n\n{report.position(game)}\n")
   while not game.is_over() {
     mason = game.mover
-    move = ask(game, edit input) else {
+    player = players[Int(mason)]
+    answer = if player is :human { ask(game, edit input) } else { think(game, player, edit rng) }
+    move = answer else {
       Console.print("{mason.title} puts down the trowel, and the wall is left unfinished.")
       return
     }
@@ -20,6 +33,16 @@ pub fn run(take game: Game) {
   }
 
   Console.print(report.ending(game))
+}
+
+fn think(game: Game, player: Player, edit rng: random.Rng) -> Move {
+  computer.choose(game, player.lookahead, edit rng) else panic("a game that isn't over has a move")
+}
+
+// A hint has a generator of its own, so that asking for one doesn't change the rival's play.
+fn hint(game: Game) -> Move {
+  var rng = random.new(0)
+  think(game, :human, edit rng)
 }
 
 // Asks until it gets a move that's allowed. Returns none if the player quits, or the input ends.
@@ -39,6 +62,7 @@ fn ask(game: Game, edit input: io.Reader) -> Move? {
         Console.print(report.refusal(reason))
       :play(move) => return move
       :preview(move) => Console.print(report.preview(move, game.after(move)))
+      :hint => Console.print("A master would play: {commands.spell(hint(game))}")
       :help => Console.print("{report.rules}\n\n{report.position(game)}\n")
       :quit => return none
     }

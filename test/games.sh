@@ -1,0 +1,48 @@
+#!/bin/sh
+set -e
+# Plays whole games through the built program, $PROGRAM.
+
+count() { grep -cE "$1" game || true; }
+fail() { echo "$1"; tail -n 30 game; exit 1; }
+
+check_game() {
+  [ "$(count 'wins, [0-9]+ to [0-9]+\.$|a draw')" = 1 ] || fail "the game didn't end"
+  turns=$(count '^(Ash|Ivy) lays')
+  [ "$(count '^Offer')" = $((turns + 1)) ] || fail "a turn didn't print the wall"
+  sections=$(count 'tear away')
+  [ "$(count '^(Ash|Ivy) (catches|lets it go)')" = $((2 * sections)) ] || fail "a catch is missing"
+
+  # The last picture has to account for the scores that are printed under it.
+  awk -v RS= '/Offer/ { last = $0 } END { print last }' game > position
+  for mason in Ash Ivy; do
+    drawn=$(grep -oE "[1-7] $mason [-+]" position | awk '{ sum += $1 } END { print sum + 0 }')
+    grep -qE "^$mason +$drawn point" position || fail "$mason's score doesn't match the picture"
+  done
+}
+
+for seed in 1 2 -9223372036854775808 9223372036854775807; do
+  for level in apprentice journeyman master; do
+    "$PROGRAM" --seed="$seed" --ash master --ivy "$level" < /dev/null > game
+    check_game
+  done
+done
+
+"$PROGRAM" --seed="$seed" --ash master --ivy master < /dev/null | cmp - game
+
+# This player takes every hint, over pipes, so each prompt has to arrive before it's answered.
+mkfifo moves
+timeout 120 "$PROGRAM" --seed 3 < moves | tee game | {
+  exec 3> moves
+  reply=hint
+  while IFS= read -r line; do
+    case $line in
+      'A master would play: '*) reply=${line#*: } ;;
+      'Ash, '*) printf '%s\n' "$reply" >&3; reply=hint ;;
+    esac
+  done
+}
+check_game
+
+# A huge line, and one that isn't text, are refused like any other mistake.
+{ head -c 10000000 /dev/zero | tr '\0' x; printf '\n\377\376\n'; } | "$PROGRAM" > game
+[ "$(count "^That isn't a move")" = 2 ] || fail "a bad line wasn't refused"
