@@ -3,9 +3,9 @@ import server/scenarios { run_command }
 
 fn with_program(scene: fn()) { scenarios.run(main, autostart: false, scene) }
 
-// Two people play, and the supply begins +3 +3 -3 -3 -2 -2.
+// Two people play, and the supply begins +3 +3 -3 -2 -4 +2.
 fn transcript(input: Str) -> Text {
-  outcome = run_command("--seed 1 --ivy human", input: input)
+  outcome = run_command("--seed 20 --ivy human", input: input)
   expect outcome.exit_code == 0 and outcome.stderr == ""
   outcome.stdout
 }
@@ -15,7 +15,7 @@ test "one brick tears a section away, and both masons may catch" with scenarios 
     output = transcript("-3 a1\n+3 c1 a1\ntry +3 b2 a1\n+3 b2 a1\ncatch -3\npass\nquit\n")
     expect output.cut_text("That would launch ").1 == """
       a1 c1 b2, leaving Ash 0, Ivy 0.
-      Ash, lay a piece (such as -3 b2):
+      Ash, lay a piece (such as -4 b2):
       Ash lays a +3 brick at b2, mortared to a1.
       Lift 6 beats weight 3, and 3 pieces tear away! Ash loses 3 and Ivy loses 1.
 
@@ -39,13 +39,13 @@ test "one brick tears a section away, and both masons may catch" with scenarios 
       Ash    0 points, holding -3
       Ivy    0 points
       Sky    2 pieces
-      Offer  -3 -2 -2
-      Then   -4 +2 +3 -4 +1 -4 -3 +3 -2 -3 +2 +3 +3 +3 -2 +2 -3 -4 -4 +2
-      Then   -2 +1 +1 +2
+      Offer  -2 -4 +2
+      Then   -2 +3 -3 +1 -3 +3 -2 +3 +2 +1 +1 -2 +2 -2 -4 -2 +3 -4 +3 -2
+      Then   -2 -3 +2
 
-      Ivy, lay a piece (such as -3 i1):
+      Ivy, lay a piece (such as -4 i1):
       Ivy puts down the trowel, and the wall is left unfinished.
-      For the same supply again, use --seed 1.
+      For the same supply again, use --seed 20.
 
       """
   })
@@ -73,8 +73,8 @@ test "a refused or tried move costs no turn" with scenarios {
 
 test "the computer plays Ivy by default, and a hint doesn't change its reply" with scenarios {
   with_program(() => {
-    plain = run_command("--seed 1", input: "-3 a1\n").stdout
-    hinted = run_command("--seed 1", input: "hint\n-3 a1\n").stdout
+    plain = run_command("--seed 20", input: "-3 a1\n").stdout
+    hinted = run_command("--seed 20", input: "hint\n-3 a1\n").stdout
     expect plain.contains("Ivy lays")
     expect plain.cut_text("Ash lays").1 == hinted.cut_text("Ash lays").1
   })

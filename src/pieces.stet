@@ -1,12 +1,13 @@
 // The pieces of a set, and the two masons who lay them.
 
-// `pull` is a brick's lift, or a stone's weight as a negative number.
+// `pull` is a brick's lift, or a stone's weight as a negative number. The set weighs a little more
+// than it lifts: with more weight little escapes, and with less no wall is left to score.
 pub table Piece | pull: i8 | copies: Size | label: Str {
-  heavy_stone   | -4       | 5            | "-4"
-  middle_stone  | -3       | 5            | "-3"
-  light_stone   | -2       | 5            | "-2"
+  heavy_stone   | -4       | 3            | "-4"
+  middle_stone  | -3       | 4            | "-3"
+  light_stone   | -2       | 8            | "-2"
   weak_brick    | 1        | 3            | "+1"
-  middle_brick  | 2        | 5            | "+2"
+  middle_brick  | 2        | 4            | "+2"
   strong_brick  | 3        | 7            | "+3"
 }
 

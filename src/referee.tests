@@ -58,7 +58,7 @@ test "each mason may catch one piece of a section, and the rest is lost" {
 }
 
 test "a mason can't lay from their hand twice running" {
-  var game = game_with("-2 +3 -2 +3 -4 -4 -4 -4")
+  var game = game_with("-2 +3 -2 +3 -4 -4 -4 -3")
   for _ in 0..2 {
     game.play_all([lay_of("-2 a1"), lay_of("+3 c1 a1"), :grab(:strong_brick), :grab(:light_stone)])
   }
