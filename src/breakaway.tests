@@ -31,6 +31,26 @@ test "a balanced group stays when its neighbor leaves" {
   expect escapes(wall_of("ash -3 a1, ivy +3 c1 a1, ash -2 e1, ivy +3 g1 e1")) == "e1 g1"
 }
 
+test "the last brick of a full wall can carry off all of it" {
+  // The stones weigh 28, and the bricks lift 28 before the last. Mortar joins them all.
+  var wall = wall_of("ash -4 a1")
+  for place in 1..place_count {
+    expect escapes(wall) == ""
+    piece: Piece = if place < 7 {
+      :heavy_stone
+    } else if place < 11 {
+      :middle_brick
+    } else {
+      :weak_brick
+    }
+
+    wall.lay(Block { piece, mason: :ivy, place, mortar: wall.neighbors(place)[0] })
+  }
+
+  expect tear(edit wall).size == place_count
+  expect wall.is_bare()
+}
+
 // The model works out courses and columns for itself, and tries every subset of the pieces.
 fn model_drags(rising: Block, other: Block) -> Bool {
   is_on_top = 2 * other.place / 9 == 2 * rising.place / 9 + 1
