@@ -3,7 +3,7 @@
 // The search tries every group that is free to rise. There are at most about a thousand, since a
 // group is all that's above one zigzag line across the wall, and that line may cut no mortar.
 import ./pieces { Piece }
-import ./places { Place, place_count, rests_on }
+import ./places { Place, place_count }
 import ./wall { Block, Group, Wall, count_in, is_free }
 
 // A group's lift, less its weight.
@@ -71,8 +71,6 @@ spec fn union(a: Group, b: Group) -> Group {
   both
 }
 
-const no_pieces: Group = [false; place_count]
-
 // Returns the group that breaks away, which is empty if the wall holds.
 pub fn find(wall: Wall) -> Group {
   claim is_free(wall, result)
@@ -89,10 +87,8 @@ pub fn find(wall: Wall) -> Group {
 
   claim is_lean(wall, result)
 
-  search(wall, Candidate { group: no_pieces, lift: 0 }, 0, Candidate {
-    group: no_pieces,
-    lift: 0,
-  }).group
+  nothing = Candidate { group: [false; place_count], lift: 0 }
+  search(wall, nothing, 0, nothing).group
 }
 
 // Any smaller part of the group that is free to rise pulls less than the whole.

@@ -46,16 +46,18 @@ pub type Game {
   claim is_settled(@wall)
   // Every piece of the set is in the supply, the wall, a hand or the sky.
   claim every piece: Piece {
-    @supply.count_of(piece)
+    count_unlaid(@supply, @hands, piece)
         + count_in(@wall.cells, piece)
-        + @hands[0].pieces.count_of(piece)
-        + @hands[1].pieces.count_of(piece)
         + @rising.count(block => block.piece == piece)
         + @sky.count_of(piece)
       == piece.copies
   }
   // Only the latest section is within reach.
   claim if @phase is :laying { @rising.is_empty() }
+
+spec fn count_unlaid(supply: [Piece], hands: [Hand; 2], piece: Piece) -> Int {
+  supply.count_of(piece) + hands[0].pieces.count_of(piece) + hands[1].pieces.count_of(piece)
+}
 
 fn whole_set() -> List<Piece> {
   claim every piece: Piece { result.count_of(piece) == piece.copies }
@@ -87,7 +89,7 @@ pub fn Game.is_on_offer(self, position: Size) -> Bool {
 }
 
 // Returns why the mover can't take this piece, or none if they can.
-pub fn Game.refusal_to_take(self, source: Source, piece: Piece) -> Refusal? {
+fn Game.refusal_to_take(self, source: Source, piece: Piece) -> Refusal? {
   match source {
     :supply => if @supply.find(piece) is some(at) and @is_on_offer(at) {
       none
@@ -100,7 +102,7 @@ pub fn Game.refusal_to_take(self, source: Source, piece: Piece) -> Refusal? {
 }
 
 // Whether the ground is bare, and the mover has no stone to start again with.
-pub fn Game.is_stuck(self) -> Bool {
+fn Game.is_stuck(self) -> Bool {
   @wall.is_bare()
     and Piece.all.all(
       piece => piece.is_brick()
@@ -194,14 +196,38 @@ fn Game.lay(edit self, lay: Lay) {
     @wall.cells[place] == if breakaway.find(raised)[place] { none } else { raised.cells[place] }
   }
 
+  // No piece is gone for good before the masons have had their chance to catch it.
+  claim @sky == old @sky
+
   edit hand = @hands[Int(@mover)]
   hand.is_resting = lay.source is :hand
-  edit pile = if lay.source is :hand { hand.pieces } else { @supply }
-  _ = pile.remove(pile.find(lay.piece) else panic("the piece isn't in its pile"))
+  match lay.source {
+    :supply => remove_first(edit @supply, lay.piece)
+    :hand => remove_first(edit hand.pieces, lay.piece)
+  }
 
   @wall.lay(lay.block(@mover))
+
+  // Every piece is accounted for before the tear, when nothing is rising.
+  prove every piece: Piece {
+    count_unlaid(@supply, @hands, piece) + count_in(@wall.cells, piece) + @sky.count_of(piece)
+      == piece.copies
+  } by {
+    prove @rising.count(block => block.piece == piece) == 0
+    prove count_unlaid(@supply, @hands, piece)
+      == count_unlaid(old @supply, old @hands, piece) - [lay.piece].count_of(piece)
+  }
+
   @rising = breakaway.tear(edit @wall)
   if @rising.is_empty() { @mover = @mover.rival() } else { @phase = :first_catch }
+}
+
+fn remove_first(edit pile: List<Piece>, taken: Piece) {
+  claim every piece: Piece {
+    pile.count_of(piece) == (old pile).count_of(piece) - [taken].count_of(piece)
+  }
+
+  _ = pile.remove(pile.find(taken) else panic("the piece isn't in its pile"))
 }
 
 spec fn with_block(wall: Wall, block: Block) -> Wall {

@@ -70,6 +70,9 @@ pub fn Wall.flaw(self, block: Block) -> Flaw? {
 pub fn Wall.lay(edit self, block: Block) {
   proved require @flaw(block) is none
   claim @cells == (old @cells).with_item_at(block.place, block)
+  claim every piece: Piece {
+    count_in(@cells, piece) == count_in(old @cells, piece) + [block.piece].count_of(piece)
+  }
 
   @cells[block.place] = block
 }
