@@ -214,8 +214,6 @@ fn Game.lay(edit self, lay: Lay) {
       == piece.copies
   } by {
     prove @rising.count(block => block.piece == piece) == 0
-    prove count_unlaid(@supply, @hands, piece)
-      == count_unlaid(old @supply, old @hands, piece) - [lay.piece].count_of(piece)
   }
 
   @rising = breakaway.tear(edit @wall)
