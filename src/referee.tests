@@ -1,5 +1,6 @@
 import ./helpers { piece_named, place_named }
 import ./places
+import ./report
 
 // Starts a game whose supply is just these pieces. The rest of the set is in the sky.
 fn game_with(labels: Str) -> Game {
@@ -79,6 +80,7 @@ test "the game ends with the supply, after any catches" {
   ])
   expect game.is_over() and game.lead(:ash) == 1
   expect game.refusal(lay_of("-2 a1", :hand)) == :game_over
+  expect report.ending(game) == "The supply is used up. Ash wins, 1 to 0."
 }
 
 test "the game ends if the ground is bare and the mover has no stone" {
@@ -87,6 +89,16 @@ test "the game ends if the ground is bare and the mover has no stone" {
   game.play_all([lay_of("-2 a1"), lay_of("+3 c1 a1"), :let_go])
   game.play_all([if catches_stone { :grab(:light_stone) } else { :let_go }])
   expect game.is_over() == not catches_stone
+  if game.is_over() {
+    expect report.ending(game)
+      == "The ground is bare, and Ash has no stone to lay. It's a draw, 0 all."
+  }
+}
+
+test "with as many pieces, the mason who built higher wins" {
+  var game = game_with("-2 -2 -2 -2")
+  game.play_all([lay_of("-2 a1"), lay_of("-2 c1"), lay_of("-2 e1"), lay_of("-2 b2")])
+  expect report.ending(game) == "The supply is used up. Ivy wins, 3 to 2."
 }
 
 test "the wall has room for the whole set" { expect whole_set().size <= place_count }
