@@ -15,3 +15,18 @@
 5. The computer predicts breakaways by the referee's own test, and plays by the same rules as I do.
 6. A higher piece scores more, and only while it's in the wall.
 7. Every game comes to an end.
+
+## Other rules
+- If several groups could rise, the one with the most lift to spare goes, and of those the smallest.
+  So a group that only balances stays, unless it's carried.
+- The set has 29 pieces: three -4, four -3, eight -2, three +1, four +2 and seven +3.
+- The wall has seven courses of five or four places, which is more than the set can fill. A piece
+  at the end of a long course rests on just one other.
+- The whole supply is shown in order, so nothing is hidden from either mason. Ash goes first.
+- On bare ground, the supply's first stone is on offer wherever it is. If the mover then has no
+  stone that they may lay, the game ends in a draw.
+- A mason can't pass instead of laying a piece.
+- A piece in a hand scores nothing. Once it's laid again, it scores for the mason who laid it.
+- An apprentice looks one turn ahead, a journeyman two and a master four. Of equally good moves,
+  each prefers the one that launches the most of its rival's points.
+- A refused line costs no turn. The end of the input is the same as `quit`, and exits with 0.
