@@ -1,9 +1,10 @@
+import ./commands
 import ./helpers { piece_named, place_named }
 import ./places
 import ./report
 
 // Starts a game whose supply is just these pieces. The rest of the set is in the sky.
-fn game_with(labels: Str) -> Game {
+pub fn game_with(labels: Str) -> Game {
   var rng = random.new(0)
   var game = Game.new(edit rng)
   game.supply = labels.words().map(label => piece_named(label))
@@ -23,8 +24,21 @@ fn lay_of(text: Str, source: Source = :supply) -> Move {
 fn Game.play_all(edit self, moves: [Move]) {
   for move in moves {
     expect @refusal(move) is none
-    @play(move)
+    self = @after(move)
   }
+}
+
+pub fn move_of(line: Str) -> Move {
+  command = commands.parse(line) catch _ { panic("not a command") }
+  :play(move) = command else panic("not a move")
+  move
+}
+
+// Returns the game with this supply, after moves that are separated by commas.
+pub fn game_after(supply: Str, moves: Str) -> Game {
+  var game = game_with(supply)
+  game.play_all(moves.split(',').map(line => move_of(line)))
+  game
 }
 
 test "the first three pieces are on offer, and on bare ground so is the first stone" {
@@ -125,7 +139,7 @@ test "every allowed move is listed, and there's one until the game is over" (see
   var game = Game.new(edit rng)
   while rng.choice(game.legal_moves()) is some(move) {
     if rng.chance(0.1) { expect game.legal_moves().size == count_allowed_moves(game) }
-    game.play(move)
+    game = game.after(move)
   }
 
   expect game.is_over()
