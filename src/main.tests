@@ -1,5 +1,9 @@
 // These tests run the real main on a simulated machine.
 import server/scenarios { run_command }
+import ./commands
+import ./computer
+import ./pieces { Mason }
+import ./report
 
 fn with_program(scene: fn()) { scenarios.run(main, autostart: false, scene) }
 
@@ -77,6 +81,47 @@ test "the computer plays Ivy by default, and a hint doesn't change its reply" wi
     hinted = run_command("--seed 20", input: "hint\n-3 a1\n").stdout
     expect plain.contains("Ivy lays")
     expect plain.cut_text("Ash lays").1 == hinted.cut_text("Ash lays").1
+  })
+}
+
+// Plays the first moves of a game, in which the computer searches `turns` ahead for `seat`. Returns
+// what its rival types, and all that's announced.
+fn opening(seat: Mason, turns: Int) -> (Text, Text) {
+  var rng = random.new(7), typed = "", announced = ""
+  var game = Game.new(edit rng)
+  while game.supply.size > 21 or game.mover == seat {
+    mason = game.mover
+    choice = if mason == seat {
+      computer.choose(game, turns, edit rng)
+    } else {
+      game.legal_moves().first()
+    }
+
+    move = choice else panic("no move")
+    if mason != seat { typed.add("{commands.spell(move)}\n") }
+    game = game.after(move)
+    announced.add("{report.event(mason, move, game).lines()[0]}\n")
+  }
+
+  (typed, announced)
+}
+
+fn is_announcement(line: Str) -> Bool { line.words().get(1) is some("lays" | "catches" | "lets") }
+
+test "each strength searches as far as it should, from either seat" with scenarios {
+  set_time_limit(120s)
+  seat = each(Mason.all)
+  (level, turns) = each(("apprentice", 1), ("journeyman", 2), ("master", 4))
+  (typed, announced) = opening(seat, turns)
+
+  // A search that was a turn off would play this opening differently.
+  if turns > 1 { expect opening(seat, turns - 1).1 != announced }
+  if turns < 4 { expect opening(seat, turns + 1).1 != announced }
+
+  with_program(() => {
+    players = "--{seat.name} {level} --{seat.rival().name} human"
+    output = run_command("--seed 7 {players}", input: typed).stdout
+    expect output.lines().filter(line => is_announcement(line)) == announced.lines()
   })
 }
 
