@@ -11,7 +11,11 @@ pub table Piece | pull: i8 | copies: Size | label: Str {
   strong_brick  | 3        | 7            | "+3"
 }
 
-pub fn Piece.is_brick(self) -> Bool { @pull > 0 }
+pub fn Piece.is_brick(self) -> Bool {
+  claim result == (self is :weak_brick | :middle_brick | :strong_brick)
+
+  @pull > 0
+}
 
 pub fn Piece.parse(word: Str) -> Piece? { Piece.all.first_where(piece => piece.label == word) }
 

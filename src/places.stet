@@ -28,6 +28,10 @@ pub fn rests_on(upper: Place, lower: Place) -> Bool {
 }
 
 pub fn touches(a: Place, b: Place) -> Bool {
+  // They're side by side in one course, or they overlap by half in neighboring ones.
+  spec gap = ((course(a) - course(b)).abs(), (column(a) - column(b)).abs())
+  claim result == (gap == (0, 2) or gap == (1, 1))
+
   rests_on(a, b) or rests_on(b, a) or ((a - b).abs() == 1 and course(a) == course(b))
 }
 

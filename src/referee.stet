@@ -3,6 +3,7 @@ import random
 import ./breakaway { is_settled }
 import ./pieces { Mason, Piece }
 import ./places { Place, place_count }
+import ./rules
 import ./wall { Block, Flaw, Wall, count_in }
 
 // How many pieces at the front of the supply a mason may choose from.
@@ -84,12 +85,16 @@ pub fn Game.hand(self, mason: Mason) -> read Hand { @hands[Int(mason)] }
 // Whether the piece at this position in the supply may be taken. A brick can't start a wall, so on
 // bare ground the first stone is on offer wherever it is.
 pub fn Game.is_on_offer(self, position: Size) -> Bool {
+  claim if position < @supply.size { result == rules.is_offered(self, position) }
+
   position < offer_size
     or (@wall.is_bare() and @supply.find_where(piece => not piece.is_brick()) == position)
 }
 
 // Returns why the mover can't take this piece, or none if they can.
 fn Game.refusal_to_take(self, source: Source, piece: Piece) -> Refusal? {
+  claim (result is none) == rules.may_take(self, source, piece)
+
   match source {
     :supply => if @supply.find(piece) is some(at) and @is_on_offer(at) {
       none
@@ -110,7 +115,11 @@ fn Game.is_stuck(self) -> Bool {
     )
 }
 
-pub fn Game.is_over(self) -> Bool { @phase is :laying and (@supply.is_empty() or @is_stuck()) }
+pub fn Game.is_over(self) -> Bool {
+  claim result == rules.has_ended(self)
+
+  @phase is :laying and (@supply.is_empty() or @is_stuck())
+}
 
 fn Lay.block(self, mason: Mason) -> Block {
   Block { piece: @piece, mason, place: @place, mortar: @mortar }
@@ -120,10 +129,7 @@ fn Game.is_rising(self, piece: Piece) -> Bool { @rising.any(block => block.piece
 
 // Returns why a move isn't allowed, or none if it is.
 pub fn Game.refusal(self, move: Move) -> Refusal? {
-  // Any piece of a rising section may be caught, and no other.
-  claim if move is :grab(piece) {
-    (result is none) == any block in @rising { block.piece == piece }
-  }
+  claim (result is none) == rules.is_allowed(self, move)
 
   if @is_over() { return :game_over }
   match move {
