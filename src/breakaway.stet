@@ -4,7 +4,7 @@
 // group is all that's above one zigzag line across the wall, and that line may cut no mortar.
 import ./pieces { Piece }
 import ./places { Place, place_count }
-import ./wall { Block, Group, Wall, count_in, is_free }
+import ./wall { Block, Group, Wall, blocks_in, count_in, is_free }
 
 // A group's lift, less its weight.
 pub spec fn net_lift(wall: Wall, group: Group) -> Int {
@@ -33,6 +33,7 @@ pub fn tear(edit wall: Wall) -> List<Block> {
     wall.cells[place] == if find(old wall)[place] { none } else { (old wall).cells[place] }
   }
 
+  claim result == blocks_in((old wall).cells, find(old wall))
   claim every piece: Piece {
     count_in(wall.cells, piece) + result.count(block => block.piece == piece)
       == count_in((old wall).cells, piece)

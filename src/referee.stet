@@ -4,7 +4,7 @@ import ./breakaway { is_settled }
 import ./pieces { Mason, Piece }
 import ./places { Place, place_count }
 import ./rules
-import ./wall { Block, Flaw, Wall, count_in }
+import ./wall { Block, Flaw, Wall, blocks_in, count_in }
 
 // How many pieces at the front of the supply a mason may choose from.
 const offer_size = 3
@@ -201,6 +201,8 @@ fn Game.lay(edit self, lay: Lay) {
   claim every place in 0..place_count {
     @wall.cells[place] == if breakaway.find(raised)[place] { none } else { raised.cells[place] }
   }
+
+  claim @rising == blocks_in(raised.cells, breakaway.find(raised))
 
   // No piece is gone for good before the masons have had their chance to catch it.
   claim @sky == old @sky

@@ -120,9 +120,15 @@ pub spec fn count_in(cells: [Block?], piece: Piece) -> Int {
   cells.count(cell => cell is some(block) and block.piece == piece)
 }
 
+// A group's blocks, each with its owner, place and mortar, in the order of their places.
+pub spec fn blocks_in(cells: [Block?; place_count], group: Group) -> [Block] {
+  range_list(0, place_count).filter_map(place => if group[place] { cells[place] } else { none })
+}
+
 // Takes a group out of the wall, and returns its blocks.
 pub fn Wall.remove(edit self, group: Group) -> List<Block> {
   proved require is_free(self, group)
+  claim result == blocks_in(old @cells, group)
   claim every place in 0..place_count {
     @cells[place] == if group[place] { none } else { (old @cells)[place] }
   }
@@ -134,6 +140,8 @@ pub fn Wall.remove(edit self, group: Group) -> List<Block> {
 
   var removed = List<Block>()
   for place in 0..place_count {
+    invariant removed
+      == range_list(0, place).filter_map(at => if group[at] { (old @cells)[at] } else { none })
     invariant every at in 0..place_count {
       @cells[at] == if at < place and group[at] { none } else { (old @cells)[at] }
     }
