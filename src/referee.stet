@@ -4,7 +4,7 @@ import ./breakaway { is_settled }
 import ./pieces { Mason, Piece }
 import ./places { Place, place_count }
 import ./rules
-import ./wall { Block, Flaw, Wall, blocks_in, count_in }
+import ./wall { Block, Flaw, Wall, count_in }
 
 // How many pieces at the front of the supply a mason may choose from.
 const offer_size = 3
@@ -152,6 +152,33 @@ pub spec fn moves_left(game: Game) -> Int {
 // can't disagree.
 pub fn Game.after(self, move: Move) -> Game {
   proved require @refusal(move) is none
+  claim match move {
+    :lay(lay) => rules.takes_piece(self, lay, result) and rules.builds_wall(self, lay, result)
+    :grab(piece) => rules.makes_catch(self, piece, result)
+    :let_go => rules.makes_catch(self, none, result)
+  }
+
+  // The masons take turns to lay, and each gets just one chance at a section.
+  claim match @phase {
+    :laying if result.rising.is_empty() => result.phase is :laying and result.mover != @mover
+    :laying => result.phase is :first_catch and result.mover == @mover
+    :first_catch => result.phase is :second_catch and result.mover != @mover
+    :second_catch => result.phase is :laying and result.mover == @mover
+  }
+
+  // A hand only gains the piece that its own mason catches.
+  claim every mason: Mason {
+    if move is :grab(caught) and mason == @mover {
+      result.hand(mason).pieces == @hand(mason).pieces + [caught]
+    } else {
+      every piece: Piece {
+        result.hand(mason).pieces.count_of(piece) <= @hand(mason).pieces.count_of(piece)
+      }
+    }
+  }
+
+  // Every game ends.
+  claim 0 <= moves_left(result) < moves_left(self)
 
   var next = copy self
   next.play(move)
@@ -160,28 +187,7 @@ pub fn Game.after(self, move: Move) -> Game {
 
 fn Game.play(edit self, move: Move) {
   proved require @refusal(move) is none
-
-  // Every game ends.
-  claim 0 <= moves_left(self) < moves_left(old self)
-
-  // A hand only gains the piece that its own mason catches.
-  claim every mason: Mason {
-    if move is :grab(caught) and mason == old @mover {
-      @hand(mason).pieces == (old self).hand(mason).pieces + [caught]
-    } else {
-      every piece: Piece {
-        @hand(mason).pieces.count_of(piece) <= (old self).hand(mason).pieces.count_of(piece)
-      }
-    }
-  }
-
-  // The masons take turns to lay, and each gets just one chance at a section.
-  claim match old @phase {
-    :laying if @rising.is_empty() => @phase is :laying and @mover != old @mover
-    :laying => @phase is :first_catch and @mover == old @mover
-    :first_catch => @phase is :second_catch and @mover != old @mover and @wall == old @wall
-    :second_catch => @phase is :laying and @mover == old @mover and @wall == old @wall
-  }
+  claim if move is :grab(piece) { rules.makes_catch(old self, piece, self) }
 
   match move {
     :lay(lay) => @lay(lay)
@@ -195,17 +201,7 @@ fn Game.play(edit self, move: Move) {
 
 fn Game.lay(edit self, lay: Lay) {
   proved require @refusal(:lay(lay)) is none
-
-  // The wall gains the new piece, and loses just the group that the breakaway test finds.
-  spec raised = with_block(old @wall, lay.block(old @mover))
-  claim every place in 0..place_count {
-    @wall.cells[place] == if breakaway.find(raised)[place] { none } else { raised.cells[place] }
-  }
-
-  claim @rising == blocks_in(raised.cells, breakaway.find(raised))
-
-  // No piece is gone for good before the masons have had their chance to catch it.
-  claim @sky == old @sky
+  claim rules.takes_piece(old self, lay, self) and rules.builds_wall(old self, lay, self)
 
   edit hand = @hands[Int(@mover)]
   hand.is_resting = lay.source is :hand
@@ -236,24 +232,25 @@ fn remove_first(edit pile: List<Piece>, taken: Piece) {
   _ = pile.remove(pile.find(taken) else panic("the piece isn't in its pile"))
 }
 
-spec fn with_block(wall: Wall, block: Block) -> Wall {
-  var raised = wall
-  if wall.flaw(block) is none { raised.lay(block) }
-  raised
-}
-
 fn Game.grab(edit self, piece: Piece) {
   at = @rising.find_where(block => block.piece == piece) else panic("the piece isn't rising")
   @hands[Int(@mover)].pieces.push(@rising.remove(at).piece)
 }
 
 fn Game.end_catch(edit self) {
+  claim rules.makes_catch(old self, none, self)
+
   if @phase is :first_catch {
     @phase = :second_catch
     @mover = @mover.rival()
   } else {
     @phase = :laying
-    for block in @rising { @sky.push(block.piece) }
+    for at, block in @rising {
+      invariant @sky == old @sky + @rising[..at].map(gone => gone.piece)
+
+      @sky.push(block.piece)
+    }
+
     @rising.clear()
   }
 }

@@ -1,9 +1,10 @@
 // The rules of play, as the referee's claims state them. None of this runs. It repeats the
 // referee's tests and numbers on purpose, so that one slip can't change both.
+import ./breakaway
 import ./pieces { Piece }
 import ./places { place_count }
 import ./referee { Game, Lay, Move, Source }
-import ./wall { Block, is_sound }
+import ./wall { Block, Wall, blocks_in, is_sound }
 
 spec fn is_bare(game: Game) -> Bool {
   every place in 0..place_count { game.wall.cells[place] is none }
@@ -50,4 +51,67 @@ pub spec fn is_allowed(game: Game, move: Move) -> Bool {
     :grab(piece) => any block in game.rising { block.piece == piece }
     :let_go => game.phase is not :laying
   }
+}
+
+// The pile without its first piece of this kind. The rest keep their order.
+spec fn without_first(pile: [Piece], piece: Piece) -> [Piece] {
+  if pile.find(piece) is some(at) { pile.without(at) } else { pile }
+}
+
+// The piece leaves the pile that the move names, and no other pile changes. The mover's hand then
+// rests if the piece came from it.
+pub spec fn takes_piece(game: Game, lay: Lay, next: Game) -> Bool {
+  (mover, rival) = (Int(game.mover), 1 - Int(game.mover))
+  (held, left) = (game.hands[mover].pieces, next.hands[mover].pieces)
+  next.sky == game.sky
+    and next.hands[rival] == game.hands[rival]
+    and next.hands[mover].is_resting == (lay.source is :hand)
+    and match lay.source {
+      :supply => next.supply == without_first(game.supply, lay.piece) and left == held
+      :hand => next.supply == game.supply and left == without_first(held, lay.piece)
+    }
+}
+
+// The wall once the piece is laid, and before anything breaks away.
+pub spec fn raised_wall(game: Game, lay: Lay) -> Wall {
+  claim if is_allowed(game, :lay(lay)) {
+    result.cells == game.wall.cells.with_item_at(lay.place, laid_block(game, lay))
+  }
+
+  var raised = game.wall
+  if raised.flaw(laid_block(game, lay)) is none { raised.lay(laid_block(game, lay)) }
+  raised
+}
+
+// The wall gains the new piece. Just the group that the breakaway test finds leaves it and rises.
+pub spec fn builds_wall(game: Game, lay: Lay, next: Game) -> Bool {
+  raised = raised_wall(game, lay)
+  section = breakaway.find(raised)
+  next.rising == blocks_in(raised.cells, section) and every place in 0..place_count {
+    next.wall.cells[place] == if section[place] { none } else { raised.cells[place] }
+  }
+}
+
+// The section without its first block of this kind.
+pub spec fn uncaught(game: Game, piece: Piece) -> [Block] {
+  at = game.rising.find_where(block => block.piece == piece) else return game.rising
+  game.rising.without(at)
+}
+
+// A caught piece goes from the section to the mover's hand. The rest stays within reach for the
+// second mason, and is then gone for good. Nothing else changes.
+pub spec fn makes_catch(game: Game, caught: Piece?, next: Game) -> Bool {
+  (mover, rival) = (Int(game.mover), 1 - Int(game.mover))
+  left = if caught is some(piece) { uncaught(game, piece) } else { game.rising }
+  held = game.hands[mover].pieces
+  next.wall == game.wall
+    and next.supply == game.supply
+    and next.hands[rival] == game.hands[rival]
+    and next.hands[mover].is_resting == game.hands[mover].is_resting
+    and next.hands[mover].pieces == (if caught is some(piece) { held + [piece] } else { held })
+    and if game.phase is :first_catch {
+      next.rising == left and next.sky == game.sky
+    } else {
+      next.rising.size == 0 and next.sky == game.sky + left.map(block => block.piece)
+    }
 }
