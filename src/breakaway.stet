@@ -2,9 +2,9 @@
 //
 // The search tries every group that is free to rise. There are at most about a thousand, since a
 // group is all that's above one zigzag line across the wall, and that line may cut no mortar.
-import ./pieces { Piece }
+import ./pieces { Mason, Piece }
 import ./places { Place, place_count }
-import ./wall { Block, Group, Wall, blocks_in, count_in, is_free }
+import ./wall { Block, Group, Wall, blocks_in, count_in, is_free, total, worth }
 
 // A group's lift, less its weight.
 pub spec fn net_lift(wall: Wall, group: Group) -> Int {
@@ -37,6 +37,10 @@ pub fn tear(edit wall: Wall) -> List<Block> {
   claim every piece: Piece {
     count_in(wall.cells, piece) + result.count(block => block.piece == piece)
       == count_in((old wall).cells, piece)
+  }
+
+  claim every mason: Mason {
+    total(wall, mason) + worth(result, mason) == total(old wall, mason)
   }
 
   spec before = wall

@@ -4,7 +4,7 @@ import ./breakaway { is_settled }
 import ./pieces { Mason, Piece }
 import ./places { Place, place_count }
 import ./rules
-import ./wall { Block, Flaw, Wall, count_in }
+import ./wall { Block, Flaw, Wall, count_in, total }
 
 // How many pieces at the front of the supply a mason may choose from.
 const offer_size = 3
@@ -153,7 +153,9 @@ pub spec fn moves_left(game: Game) -> Int {
 pub fn Game.after(self, move: Move) -> Game {
   proved require @refusal(move) is none
   claim match move {
-    :lay(lay) => rules.takes_piece(self, lay, result) and rules.builds_wall(self, lay, result)
+    :lay(lay) => rules.takes_piece(self, lay, result)
+      and rules.builds_wall(self, lay, result)
+      and rules.keeps_score(self, lay, result)
     :grab(piece) => rules.makes_catch(self, piece, result)
     :let_go => rules.makes_catch(self, none, result)
   }
@@ -202,6 +204,7 @@ fn Game.play(edit self, move: Move) {
 fn Game.lay(edit self, lay: Lay) {
   proved require @refusal(:lay(lay)) is none
   claim rules.takes_piece(old self, lay, self) and rules.builds_wall(old self, lay, self)
+  claim rules.keeps_score(old self, lay, self)
 
   edit hand = @hands[Int(@mover)]
   hand.is_resting = lay.source is :hand
@@ -286,4 +289,18 @@ fn Game.likely_lays(self) -> List<Move> {
 }
 
 // Returns a mason's score, less their rival's.
-pub fn Game.lead(self, mason: Mason) -> Int { @wall.score(mason) - @wall.score(mason.rival()) }
+pub fn Game.lead(self, mason: Mason) -> Int {
+  claim every rival: Mason {
+    if rival != mason { result == total(@wall, mason) - total(@wall, rival) }
+  }
+
+  @wall.score(mason) - @wall.score(mason.rival())
+}
+
+// Returns the mason who wins if the game ends now, or none for a draw.
+pub fn Game.winner(self) -> Mason? {
+  claim (result == :ash) == (total(@wall, :ash) > total(@wall, :ivy))
+  claim (result == :ivy) == (total(@wall, :ivy) > total(@wall, :ash))
+
+  Mason.all.first_where(mason => @lead(mason) > 0)
+}

@@ -115,6 +115,11 @@ test "with as many pieces, the mason who built higher wins" {
   expect report.ending(game) == "The supply is used up. Ivy wins, 3 to 2."
 }
 
+test "equal scores are a draw, whoever has more pieces" {
+  game = game_after("-2 -2 -2 -2 -2", "-2 a1, -2 c1, -2 e1, -2 b2, -2 g1")
+  expect report.ending(game) == "The supply is used up. It's a draw, 3 all."
+}
+
 test "the wall has room for the whole set" { expect whole_set().size <= place_count }
 
 fn count_allowed_moves(game: Game) -> Int {

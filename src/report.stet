@@ -4,7 +4,7 @@ import ./picture
 import ./pieces { Mason, Piece }
 import ./places
 import ./referee { Game, Lay, Move, Refusal }
-import ./wall { Block }
+import ./wall { Block, worth }
 
 pub const rules = """
   BRICKS THAT FLOAT AWAY
@@ -87,6 +87,8 @@ fn breakaway(section: [Block]) -> Text {
 }
 
 fn points_in(section: [Block], mason: Mason) -> Int {
+  claim result == worth(section, mason)
+
   section.filter(block => block.mason == mason).sum(block => block.points())
 }
 
@@ -129,11 +131,7 @@ pub fn ending(game: Game) -> Text {
     "The ground is bare, and {game.mover.title} has no stone to lay."
   }
 
-  winner: Mason = if game.lead(:ash) > 0 { :ash } else { :ivy }
+  winner = game.winner() else return "{reason} It's a draw, {game.wall.score(:ash)} all."
   (high, low) = (game.wall.score(winner), game.wall.score(winner.rival()))
-  if high == low {
-    "{reason} It's a draw, {high} all."
-  } else {
-    "{reason} {winner.title} wins, {high} to {low}."
-  }
+  "{reason} {winner.title} wins, {high} to {low}."
 }

@@ -142,4 +142,15 @@ test "all through a game, what's printed is what the referee has" (seed: u32) {
 
     game = next
   }
+
+  (ash, ivy) = (game.wall.score(:ash), game.wall.score(:ivy))
+  expect ending(game).ends_with(
+    if ash > ivy {
+      ". Ash wins, {ash} to {ivy}."
+    } else if ivy > ash {
+      ". Ivy wins, {ivy} to {ash}."
+    } else {
+      ". It's a draw, {ash} all."
+    }
+  )
 }

@@ -1,10 +1,10 @@
 // The rules of play, as the referee's claims state them. None of this runs. It repeats the
 // referee's tests and numbers on purpose, so that one slip can't change both.
 import ./breakaway
-import ./pieces { Piece }
+import ./pieces { Mason, Piece }
 import ./places { place_count }
 import ./referee { Game, Lay, Move, Source }
-import ./wall { Block, Wall, blocks_in, is_sound }
+import ./wall { Block, Wall, blocks_in, is_sound, total, worth }
 
 spec fn is_bare(game: Game) -> Bool {
   every place in 0..place_count { game.wall.cells[place] is none }
@@ -89,6 +89,14 @@ pub spec fn builds_wall(game: Game, lay: Lay, next: Game) -> Bool {
   section = breakaway.find(raised)
   next.rising == blocks_in(raised.cells, section) and every place in 0..place_count {
     next.wall.cells[place] == if section[place] { none } else { raised.cells[place] }
+  }
+}
+
+// The mover gains the new piece's height, and each mason loses just their own pieces that rise.
+pub spec fn keeps_score(game: Game, lay: Lay, next: Game) -> Bool {
+  every mason: Mason {
+    total(next.wall, mason) + worth(next.rising, mason)
+      == total(game.wall, mason) + if mason == game.mover { places.course(lay.place) } else { 0 }
   }
 }
 

@@ -74,10 +74,22 @@ pub fn Wall.lay(edit self, block: Block) {
     count_in(@cells, piece) == count_in(old @cells, piece) + [block.piece].count_of(piece)
   }
 
+  claim every mason: Mason {
+    total(self, mason) == total(old self, mason) + worth([block], mason)
+  }
+
   @cells[block.place] = block
 }
 
-pub fn Block.points(self) -> Int { places.course(@place) }
+pub fn Block.points(self) -> Int {
+  // On the ground it's 1, and anywhere else it's one more than for a piece under it.
+  claim (result == 1) == every lower in 0..place_count { not rests_on(@place, lower) }
+  claim every lower in 0..place_count {
+    if rests_on(@place, lower) { result == places.course(lower) + 1 }
+  }
+
+  places.course(@place)
+}
 
 // A piece scores more than one that it rests on, and even the lowest scores something.
 pub proof fn higher_scores_more(upper: Block, lower: Block) {
@@ -85,7 +97,25 @@ pub proof fn higher_scores_more(upper: Block, lower: Block) {
   claim upper.points() > lower.points() > 0
 }
 
+// What a mason's blocks among these are worth.
+pub spec fn worth(blocks: [Block], mason: Mason) -> Int {
+  blocks.sum(block => if block.mason == mason { places.course(block.place) } else { 0 })
+}
+
+// A mason's total is the sum of the heights of their pieces in the wall.
+pub spec fn total(wall: Wall, mason: Mason) -> Int { total_in(wall.cells, mason) }
+
+spec fn total_in(cells: [Block?], mason: Mason) -> Int {
+  cells.sum(cell => if cell is some(block) and block.mason == mason {
+    places.course(block.place)
+  } else {
+    0
+  })
+}
+
 pub fn Wall.score(self, mason: Mason) -> Int {
+  claim result == total(self, mason)
+
   @cells.sum(cell => if cell is some(block) and block.mason == mason { block.points() } else { 0 })
 }
 
@@ -138,6 +168,10 @@ pub fn Wall.remove(edit self, group: Group) -> List<Block> {
       == count_in(old @cells, piece)
   }
 
+  claim every mason: Mason {
+    total(self, mason) + worth(result, mason) == total(old self, mason)
+  }
+
   var removed = List<Block>()
   for place in 0..place_count {
     invariant removed
@@ -149,6 +183,10 @@ pub fn Wall.remove(edit self, group: Group) -> List<Block> {
     invariant every piece: Piece {
       count_in(@cells, piece) + removed.count(block => block.piece == piece)
         == count_in(old @cells, piece)
+    }
+
+    invariant every mason: Mason {
+      total_in(@cells, mason) + worth(removed, mason) == total_in(old @cells, mason)
     }
 
     if group[place] and @cells[place] is some(block) {
