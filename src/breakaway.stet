@@ -27,6 +27,7 @@ spec fn is_part_of(part: Group, whole: Group) -> Bool {
 // Lets a section break away if one can, and returns its blocks.
 pub fn tear(edit wall: Wall) -> List<Block> {
   claim is_settled(wall)
+  claim result.size == 0 or result.sum(block => block.piece.pull) > 0
 
   // Just the group that `find` gives leaves the wall, and every piece of it is returned.
   claim every place in 0..place_count {

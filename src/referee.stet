@@ -160,6 +160,8 @@ pub fn Game.after(self, move: Move) -> Game {
     :let_go => rules.makes_catch(self, none, result)
   }
 
+  claim if move is :lay(_) { rules.is_fair_launch(result) }
+
   // The masons take turns to lay, and each gets just one chance at a section.
   claim match @phase {
     :laying if result.rising.is_empty() => result.phase is :laying and result.mover != @mover
@@ -204,7 +206,7 @@ fn Game.play(edit self, move: Move) {
 fn Game.lay(edit self, lay: Lay) {
   proved require @refusal(:lay(lay)) is none
   claim rules.takes_piece(old self, lay, self) and rules.builds_wall(old self, lay, self)
-  claim rules.keeps_score(old self, lay, self)
+  claim rules.keeps_score(old self, lay, self) and rules.is_fair_launch(self)
 
   edit hand = @hands[Int(@mover)]
   hand.is_resting = lay.source is :hand

@@ -123,3 +123,19 @@ pub spec fn makes_catch(game: Game, caught: Piece?, next: Game) -> Bool {
       next.rising.size == 0 and next.sky == game.sky + left.map(block => block.piece)
     }
 }
+
+// What a mason would call unfair, whatever the breakaway test says: a section that rises though
+// it's too heavy to, or that slips out from under a piece, or breaks a joint.
+pub spec fn is_fair_launch(next: Game) -> Bool {
+  (next.rising.size == 0 or next.rising.sum(block => block.piece.pull) > 0)
+    and every gone in next.rising {
+      every place in 0..place_count {
+        if next.wall.cells[place] is some(kept) {
+          place != gone.place
+            and not places.rests_on(place, gone.place)
+            and kept.mortar != gone.place
+            and gone.mortar != place
+        }
+      }
+    }
+}

@@ -128,6 +128,12 @@ pub fn Wall.pull(self, place: Place) -> Int {
 
 // A rising piece must lift everything that rests on it or is mortared to it.
 pub fn Wall.must_lift(self, rising: Place, other: Place) -> Bool {
+  // A piece that's only beside it, or only under it, is left behind.
+  spec is_on_top = places.course(other) == places.course(rising) + 1
+    and (places.column(other) - places.column(rising)).abs() == 1
+  spec is_joined = @cells[rising]?.mortar == other or @cells[other]?.mortar == rising
+  claim result == (@has(rising) and @has(other) and (is_on_top or is_joined))
+
   @cells[rising] is some(a)
     and @cells[other] is some(b)
     and (rests_on(other, rising) or a.mortar == other or b.mortar == rising)
@@ -172,6 +178,10 @@ pub fn Wall.remove(edit self, group: Group) -> List<Block> {
     total(self, mason) + worth(result, mason) == total(old self, mason)
   }
 
+  claim result.sum(block => block.piece.pull)
+    == range_list(0, place_count)
+      .sum(place => if group[place] { (old self).pull(place) } else { 0 })
+
   var removed = List<Block>()
   for place in 0..place_count {
     invariant removed
@@ -188,6 +198,9 @@ pub fn Wall.remove(edit self, group: Group) -> List<Block> {
     invariant every mason: Mason {
       total_in(@cells, mason) + worth(removed, mason) == total_in(old @cells, mason)
     }
+
+    invariant removed.sum(block => block.piece.pull)
+      == range_list(0, place).sum(at => if group[at] { (old self).pull(at) } else { 0 })
 
     if group[place] and @cells[place] is some(block) {
       removed.push(block)
