@@ -263,6 +263,9 @@ fn Game.end_catch(edit self) {
 // Returns every move that the mover may make, with the highest places first.
 pub fn Game.legal_moves(self) -> List<Move> {
   claim every move in result { @refusal(move) is none }
+  claim every move: Move {
+    if rules.is_allowed(self, move) { result.has(move) }
+  }
 
   moves = if @phase is :laying {
     @likely_lays()
@@ -275,11 +278,22 @@ pub fn Game.legal_moves(self) -> List<Move> {
 
 // Narrows down the lays that are worth asking `refusal` about.
 fn Game.likely_lays(self) -> List<Move> {
+  claim every lay: Lay { not is_missed(self, result, lay) }
+
   var moves = List<Move>()
-  for place in reverse @wall.open_places() {
+  open = @wall.open_places()
+  for at, place in reverse open {
+    invariant every lay: Lay {
+      if is_missed(self, moves, lay) { open[..at].has(lay.place) }
+    }
+
     neighbors = @wall.neighbors(place)
-    for source in Source.all {
-      for piece in Piece.all {
+    for sources_done, source in Source.all {
+      invariant is_listed(self, moves, open[..at], place, sources_done, 0)
+
+      for pieces_done, piece in Piece.all {
+        invariant is_listed(self, moves, open[..at], place, sources_done, pieces_done)
+
         if @refusal_to_take(source, piece) is not none { continue }
         moves.push(:lay(Lay { source, piece, place, mortar: none }))
         for mortar in neighbors { moves.push(:lay(Lay { source, piece, place, mortar })) }
@@ -288,6 +302,27 @@ fn Game.likely_lays(self) -> List<Move> {
   }
 
   moves
+}
+
+spec fn is_missed(game: Game, moves: [Move], lay: Lay) -> Bool {
+  rules.is_allowed(game, :lay(lay)) and not moves.has(:lay(lay))
+}
+
+// Any allowed lay that isn't listed yet is at a later place, or has a later source or piece.
+spec fn is_listed(
+  game: Game,
+  moves: [Move],
+  later: [Place],
+  place: Place,
+  source: Int,
+  piece: Int,
+) -> Bool {
+  every lay: Lay {
+    if is_missed(game, moves, lay) {
+      later.has(lay.place)
+        or (lay.place == place and (Int(lay.source), Int(lay.piece)) >= (source, piece))
+    }
+  }
 }
 
 // Returns a mason's score, less their rival's.

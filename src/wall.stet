@@ -45,11 +45,15 @@ fn Wall.supports(self, place: Place) -> Bool {
 
 // Returns the places where a piece could go next.
 pub fn Wall.open_places(self) -> List<Place> {
+  claim every place: Place { result.has(place) == (not @has(place) and @supports(place)) }
+
   places.all.filter(place => not @has(place) and @supports(place))
 }
 
 // Returns the pieces that touch a place.
 pub fn Wall.neighbors(self, place: Place) -> List<Place> {
+  claim every other: Place { result.has(other) == (@has(other) and touches(place, other)) }
+
   places.all.filter(other => @has(other) and touches(place, other))
 }
 
