@@ -3,6 +3,7 @@ import random
 import ./breakaway { is_settled }
 import ./pieces { Mason, Piece }
 import ./places { Place, place_count }
+import ./progress
 import ./rules
 import ./wall { Block, Flaw, Wall, count_in, total }
 
@@ -267,12 +268,15 @@ pub fn Game.legal_moves(self) -> List<Move> {
     if rules.is_allowed(self, move) { result.has(move) }
   }
 
+  claim result.is_empty() == rules.has_ended(self)
+
   moves = if @phase is :laying {
     @likely_lays()
   } else {
     Piece.all.map(piece => Move.grab(piece)) + [Move.let_go]
   }
 
+  prove rules.has_ended(self) or rules.is_allowed(self, progress.some_move(self))
   moves.filter(move => @refusal(move) is none)
 }
 

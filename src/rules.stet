@@ -6,7 +6,7 @@ import ./places { place_count }
 import ./referee { Game, Lay, Move, Source }
 import ./wall { Block, Wall, blocks_in, is_sound, total, worth }
 
-spec fn is_bare(game: Game) -> Bool {
+pub spec fn is_bare(game: Game) -> Bool {
   every place in 0..place_count { game.wall.cells[place] is none }
 }
 
