@@ -2,8 +2,11 @@
 // and picks the one that leaves it furthest ahead against the best replies. That makes it launch
 // its rival's work when it can, and guard its own.
 import random
+import ./full_search { can_secure, is_best, is_ceiling, is_secure, secures }
 import ./pieces { Mason }
 import ./referee { Game, Move }
+import ./rules { has_ended, is_allowed }
+import ./wall { max_score }
 
 // No lead is this large.
 const unbounded = Int.max_value()
@@ -11,25 +14,58 @@ const unbounded = Int.max_value()
 // Looks ahead until `turns` more pieces have been laid. Returns none if the game is over.
 pub fn choose(game: Game, turns: Int, edit rng: random.Rng) -> Move? {
   require turns >= 1
-  claim if result is some(move) { game.refusal(move) is none }
+  claim if result is some(move) { game.refusal(move) is none and is_best(game, move, turns) }
+  claim (result is none) == has_ended(game)
 
   var forecasts = List<Forecast>()
-  for move in game.legal_moves() { forecasts.push(Forecast { move, next: game.after(move) }) }
+  moves = game.legal_moves()
+  for at, move in moves {
+    invariant forecasts.size == at
+    invariant every i in 0..at {
+      forecasts[i].move == moves[i] and is_true(game, forecasts[i])
+    }
+
+    forecasts.push(Forecast { move, next: game.after(move) })
+  }
 
   // The first of equally good moves is chosen, and the shuffle varies the play.
   rng.shuffle(edit forecasts)
   forecasts.sort_by(forecast => forecast.tie_break(game.mover.rival()))
+  prove every forecast in forecasts { is_true(game, forecast) }
+  prove every move in moves {
+    any forecast in forecasts { forecast.move == move }
+  }
 
   var choice: Move? = none, best = -unbounded
-  for forecast in forecasts {
+  for at, forecast in forecasts {
+    invariant (choice is none) == (at == 0) and (choice is none) == (best == -unbounded)
+    invariant if choice is some(move) { secures(game, move, turns, best) }
+    invariant every tried in forecasts[..at] {
+      falls_short(game, tried.move, turns, best, unbounded)
+    }
+
     lead = lead_after(game, forecast.next, turns, best, unbounded)
     if lead > best { (choice, best) = (forecast.move, lead) }
   }
 
+  prove if choice is not none { is_ceiling(game, turns, best) }
   choice
 }
 
 type Forecast { move: Move, next: Game }
+
+spec fn is_true(game: Game, forecast: Forecast) -> Bool {
+  is_allowed(game, forecast.move)
+    and game.after(forecast.move) returns _
+    and forecast.next == game.after(forecast.move)
+}
+
+// The move makes sure of no lead that's above `low`, up to `high`.
+spec fn falls_short(game: Game, move: Move, turns: Int, low: Int, high: Int) -> Bool {
+  every lead: Int {
+    if low < lead <= high { not secures(game, move, turns, lead) }
+  }
+}
 
 // Other things being equal, it launches all that it can of its rival's work. It also catches what
 // it can, since a piece may be of use later than the search looks.
@@ -40,6 +76,11 @@ fn Forecast.tie_break(self, rival: Mason) -> (Int, Bool) {
 // Returns the lead that the mover can count on by moving to `next`. As in any alpha-beta search, a
 // result that isn't between `low` and `high` only says on which side of them the lead is.
 fn lead_after(game: Game, next: Game, turns: Int, low: Int, high: Int) -> Int {
+  claim min(high, -max_score) <= result <= max(low, max_score)
+  claim every lead: Int {
+    if low < lead <= high { (result >= lead) == is_secure(game, next, turns, lead) }
+  }
+
   turns_left = if game.phase is :laying { turns - 1 } else { turns }
   if turns_left == 0 or next.is_over() { return next.lead(game.mover) }
 
@@ -52,8 +93,22 @@ fn lead_after(game: Game, next: Game, turns: Int, low: Int, high: Int) -> Int {
 }
 
 fn best_lead(game: Game, turns: Int, low: Int, high: Int) -> Int {
+  claim if not has_ended(game) { min(high, -max_score) <= result <= max(low, max_score) }
+  claim every lead: Int {
+    if low < lead <= high { (result >= lead) == can_secure(game, turns, lead) }
+  }
+
   var best = low
-  for move in game.legal_moves() {
+  moves = game.legal_moves()
+  for at, move in moves {
+    invariant low <= best <= max(low, max_score)
+    invariant at == 0 or best >= min(high, -max_score)
+    invariant every lead: Int {
+      if low < lead <= min(best, high) { can_secure(game, turns, lead) }
+    }
+
+    invariant every tried in moves[..at] { falls_short(game, tried, turns, best, high) }
+
     best = max(best, lead_after(game, game.after(move), turns, best, high))
     if best >= high { break }
   }

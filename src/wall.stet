@@ -117,7 +117,11 @@ spec fn total_in(cells: [Block?], mason: Mason) -> Int {
   })
 }
 
+// No piece is higher than the seventh course.
+pub const max_score = 7 * place_count
+
 pub fn Wall.score(self, mason: Mason) -> Int {
+  claim 0 <= result <= max_score
   claim result == total(self, mason)
 
   @cells.sum(cell => if cell is some(block) and block.mason == mason { block.points() } else { 0 })
