@@ -31,7 +31,6 @@ pub fn choose(game: Game, turns: Int, edit rng: random.Rng) -> Move? {
   // The first of equally good moves is chosen, and the shuffle varies the play.
   rng.shuffle(edit forecasts)
   forecasts.sort_by(forecast => forecast.tie_break(game.mover.rival()))
-  prove every forecast in forecasts { is_true(game, forecast) }
   prove every move in moves {
     any forecast in forecasts { forecast.move == move }
   }

@@ -39,6 +39,8 @@ proof fn has_room(game: Game) {
   claim any place in 0..place_count { game.wall.cells[place] is none }
 
   count_by_kind(game.wall.cells)
+
+  // The wall has at most the set's copies of each kind.
   prove every piece: Piece { count_in(game.wall.cells, piece) <= piece.copies }
   prove game.wall.cells.count(cell => cell is not none) < place_count
 }

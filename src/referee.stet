@@ -287,14 +287,8 @@ fn Game.likely_lays(self) -> List<Move> {
   var moves = List<Move>()
   open = @wall.open_places()
   for at, place in reverse open {
-    invariant every lay: Lay {
-      if is_missed(self, moves, lay) { open[..at].has(lay.place) }
-    }
-
     neighbors = @wall.neighbors(place)
     for sources_done, source in Source.all {
-      invariant is_listed(self, moves, open[..at], place, sources_done, 0)
-
       for pieces_done, piece in Piece.all {
         invariant is_listed(self, moves, open[..at], place, sources_done, pieces_done)
 

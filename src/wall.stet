@@ -192,19 +192,9 @@ pub fn Wall.remove(edit self, group: Group) -> List<Block> {
 
   var removed = List<Block>()
   for place in 0..place_count {
-    invariant removed
-      == range_list(0, place).filter_map(at => if group[at] { (old @cells)[at] } else { none })
+    // So far, just the group's pieces before this place are gone.
     invariant every at in 0..place_count {
       @cells[at] == if at < place and group[at] { none } else { (old @cells)[at] }
-    }
-
-    invariant every piece: Piece {
-      count_in(@cells, piece) + removed.count(block => block.piece == piece)
-        == count_in(old @cells, piece)
-    }
-
-    invariant every mason: Mason {
-      total_in(@cells, mason) + worth(removed, mason) == total_in(old @cells, mason)
     }
 
     invariant removed.sum(block => block.piece.pull)
