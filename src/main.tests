@@ -125,6 +125,39 @@ test "each strength searches as far as it should, from either seat" with scenari
   })
 }
 
+test "Ivy is a journeyman by default" with scenarios {
+  (typed, announced) = opening(:ivy, 2)
+  with_program(() => {
+    output = run_command("--seed 7", input: typed).stdout
+    expect output.lines().filter(line => is_announcement(line)) == announced.lines()
+  })
+}
+
+test "a hint is a master's move for the position" with scenarios {
+  // Four turns ahead, Ivy does best to lay a stone away from these. Any less, and she builds on
+  // them.
+  with_program(() => {
+    output =
+      run_command("--seed 312 --ivy human", input: "-2 a1\n+1 c1 a1\n-3 b2 a1\nhint\n").stdout
+    expect computer.four_turn_answers.any(move => output.contains("A master would play: {move}\n"))
+  })
+}
+
+test "help shows the rules and the position again" with scenarios {
+  with_program(() => {
+    (opening_page, _) = transcript("").cut_text("Ash, lay a piece")
+    expect transcript("help\n").count(opening_page) == 2
+  })
+}
+
+test "a fresh game's seed repeats it" with scenarios {
+  with_program(() => {
+    fresh = run_command("--ash apprentice --ivy apprentice").stdout
+    seed = fresh.cut_text("use --seed ").1?.strip_suffix(".\n") else panic("no seed is printed")
+    expect run_command("--ash apprentice --ivy apprentice --seed {seed}").stdout == fresh
+  })
+}
+
 test "a wrong option is refused" with scenarios {
   arguments = each("--seed many", "--ivy wizard")
   with_program(() => { expect run_command(arguments).exit_code == 2 })

@@ -130,6 +130,24 @@ fn check_breakaway(game: Game, lay: Lay, next: Game) {
   }
 }
 
+fn check_preview(game: Game, lay: Lay, next: Game) {
+  gone = places.all.filter(
+    place => (game.wall.has(place) or place == lay.place) and not next.wall.has(place)
+  )
+  scores = "Ash {next.wall.score(:ash)}, Ivy {next.wall.score(:ivy)}"
+  expect preview(:lay(lay), next)
+    == if gone.is_empty() {
+      "The wall would hold: {scores}."
+    } else {
+      "That would launch {gone.map(place => places.name(place)).join(" ")}, leaving {scores}."
+    }
+}
+
+fn check_catch_prompt(game: Game) {
+  kinds = Piece.all.filter(piece => game.rising.any(block => block.piece == piece))
+  expect pieces_after("{game.mover.title}, catch one of", prompt(game).cut('(').0) == kinds
+}
+
 test "all through a game, what's printed is what the referee has" (seed: u32) {
   var rng = random.new(seed)
   var game = Game.new(edit rng)
@@ -138,6 +156,9 @@ test "all through a game, what's printed is what the referee has" (seed: u32) {
     if move is :lay(lay) {
       check_position(game)
       if not next.rising.is_empty() { check_breakaway(game, lay, next) }
+      check_preview(game, lay, next)
+    } else {
+      check_catch_prompt(game)
     }
 
     game = next
