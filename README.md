@@ -48,20 +48,42 @@ In that last game, type `-3 a1`, `+3 c1 a1` and `+3 b2 a1` to see a breakaway.
 
 ## What's proved
 
+src/rules.stet states the rules of play apart from the referee's code. The claims about a move are
+on `Game.after`, which makes every real move and every forecast.
+
 - After every move, no group that is free to rise has more lift than weight.
 - A section only escapes if its lift beats its weight. It takes all that rests on it or is mortared
   to it, and nothing that it could leave at no loss of lift. No piece is left over a gap.
+- The rising section has just the pieces that left the wall, each with its owner, place and mortar.
 - Every piece is in the supply, the wall, a hand or the sky: the count of each kind never changes.
+- The referee allows every move that the rules above and in NOTES.md do, and no other. Every move
+  that's made, by a person or the computer, is one of those.
+- A piece that's laid leaves the pile that the move names, and the other piles stay as they were.
+  It goes in the place that's named, and belongs to the mason who laid it.
 - Each mason gets one chance to catch one piece of a section, and a hand grows in no other way.
-- Every move that's made, by a person or the computer, is one that the referee allows.
-- A piece is worth more than any that it rests on.
-- A game can't go on for endless moves.
+- A piece scores 1 on the ground, and elsewhere one more than a piece under it. A mason's total is
+  the sum for their pieces in the wall, so a breakaway costs them just their own that rise. The
+  higher total wins, and equal totals draw.
+- The game is over just when the supply is used up, or the ground is bare and the mover has no stone
+  that they may lay. Any catches come first. Until then there's a move to make, and a game can't go
+  on for endless moves.
+- However many turns the computer is told to look ahead, no allowed move makes sure of a larger lead
+  by then than the one that it picks. src/full_search.stet says what that means.
+
+The proofs stop at the referee's and the computer's answers, and say nothing of the text that
+reports them. They're about calls that return, so they don't rule out a panic or a slow search.
 
 ## What's only tested
 
-- The proofs share the program's definition of what a piece must lift. Breakaways are also compared
-  with a separate model, which tries every subset of a wall's pieces.
-- The computer predicts breakaways with the function that makes the real moves, and the build
-  refuses any module but the referee that tears a wall. Its choices are compared with a full search.
-- What's on offer, adding up scores, reading commands and all that's printed.
-- That there's a move to make until the game is over. This is also checked on every turn.
+- How far each strength and a hint look ahead, who sits in which seat, and which of several equally
+  good moves the computer picks.
+- All that's printed. Through random games, the offer, the hands, the scores, each breakaway's
+  losses, `try` and the ending are compared with the referee's state.
+- Reading commands and options, the reason that's given for a refusal, how a game is set up, and
+  that a seed repeats it.
+- The proofs share the program's table of pieces, and its numbering of courses and columns.
+
+Two slow models also check the claims themselves. Breakaways are compared with one that tries every
+subset of a wall's pieces, and the computer's choices with a full search of up to four turns.
+
+The build refuses any module but the referee that tears a wall.
