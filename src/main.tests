@@ -2,7 +2,7 @@
 import server/scenarios { run_command }
 import ./commands
 import ./computer
-import ./pieces { Mason }
+import ./pieces { Mason, Piece }
 import ./report
 
 fn with_program(scene: fn()) { scenarios.run(main, autostart: false, scene) }
@@ -52,6 +52,17 @@ test "one brick tears a section away, and both masons may catch" with scenarios 
       For the same supply again, use --seed 20.
 
       """
+  })
+}
+
+test "a stone that's offered from far back is shown where it is in the supply" with scenarios {
+  with_program(() => {
+    // The first three pieces are laid, and all float away.
+    moves = "-4 g1\n+3 e1 g1\n+3 c1 e1\npass\npass\n"
+    output = run_command("--seed 9 --ivy human", input: moves).stdout
+    page = output.cut_text("Sky    3 pieces").1 else panic("the wall didn't float away")
+    shown = page.words().filter(word => Piece.parse(word) is not none)
+    expect shown[..6].join(" ") == "+1 +2 +2 +3 -3 -3"
   })
 }
 
