@@ -87,19 +87,15 @@ fn pieces_after(heading: Str, printed: Str) -> List<Piece> {
 // The referee's answers say what's on offer here, so the Offer line can't drift from them.
 fn check_position(game: Game) {
   printed = position(game)
-  (offer, waiting) = (pieces_after("Offer", printed), pieces_after("Then", printed))
+  offer = pieces_after("Offer", printed)
   for piece in Piece.all {
     move: Move = :lay(Lay { source: :supply, piece, place: 0, mortar: none })
     expect offer.has(piece) == (game.refusal(move) != :not_on_offer)
   }
 
-  // Taking the offer out of the supply leaves the rest, in order.
-  var rest = copy game.supply
-  for piece in offer {
-    _ = rest.remove(rest.find(piece) else panic("it isn't in the supply"))
-  }
-
-  expect waiting == rest
+  // A person reads the same supply as the computer does, in the same order.
+  listed = printed.cut_text("\nSky").1 else panic("the sky isn't shown")
+  expect listed.words().filter_map(word => Piece.parse(word)) == game.supply
 
   for mason in Mason.all {
     expect printed.contains("\n{mason.title}    {game.wall.score(mason)} point")
@@ -107,6 +103,15 @@ fn check_position(game: Game) {
   }
 
   expect printed.contains("\nSky    {game.sky.size} piece")
+}
+
+test "the supply is shown in order, wherever its first stone is" (seed: u32) {
+  var rng = random.new(seed)
+  shuffled = Game.new(edit rng).supply
+  bricks = shuffled.filter(piece => piece.is_brick())
+  stones = shuffled.filter(piece => not piece.is_brick())
+  at = rng.between(0, bricks.size)
+  check_position(game_with(labels(bricks[..at] + stones + bricks[at..])))
 }
 
 // Works out what was lost from the walls before and after, and not from the section.
