@@ -23,8 +23,8 @@
 - The wall has seven courses of five or four places, which is more than the set can fill. A piece
   at the end of a long course rests on just one other.
 - The whole supply is shown in order, so nothing is hidden from either mason. Ash goes first.
-- On bare ground, the supply's first stone is on offer wherever it is. If the mover then has no
-  stone that they may lay, the game ends in a draw.
+- On bare ground, the supply's first stone is on offer wherever it is, and if it's far back it has
+  an Offer line of its own. If the mover has no stone that they may lay, the game ends in a draw.
 - If a pile has several pieces of the kind that's laid, the first of them is taken.
 - A mason can't pass instead of laying a piece.
 - A piece in a hand scores nothing. Once it's laid again, it scores for the mason who laid it.

@@ -27,9 +27,7 @@ pub const rules = """
 
 const pieces_per_line = 20
 
-fn labels(pile: [Piece]) -> Text {
-  if pile.is_empty() { "nothing" } else { pile.map(piece => piece.label).join(" ") }
-}
+fn labels(pile: [Piece]) -> Text { pile.map(piece => piece.label).join(" ") }
 
 // Shows the wall, the scores and where every other piece is.
 pub fn position(game: Game) -> Text {
@@ -50,15 +48,18 @@ fn standing(game: Game, mason: Mason) -> Text {
   line
 }
 
-// The whole supply is shown, so the computer knows nothing that a player doesn't.
+// The whole supply is shown in order, so the computer knows nothing that a player doesn't.
 fn supply(game: Game) -> Text {
-  var offer = List<Piece>(), waiting = List<Piece>()
-  for at, piece in game.supply {
-    if game.is_on_offer(at) { offer.push(piece) } else { waiting.push(piece) }
+  if game.supply.is_empty() { return "\nOffer  nothing" }
+
+  positions = List.filled_by(game.supply.size, at => at)
+  var text = ""
+  for run in positions.chunks_by(at => game.is_on_offer(at)) {
+    heading = if game.is_on_offer(run[0]) { "Offer" } else { "Then " }
+    pile = run.map(at => game.supply[at])
+    for line in pile.chunks(pieces_per_line) { text.add("\n{heading}  {labels(line)}") }
   }
 
-  var text = "\nOffer  {labels(offer)}"
-  for line in waiting.chunks(pieces_per_line) { text.add("\nThen   {labels(line)}") }
   text
 }
 

@@ -8,14 +8,15 @@ fn under_ground(game: Game) -> Text {
 }
 
 test "on bare ground, the offer has the first stone, however far back it is" {
-  expect position(game_with("+1 +2 +1 +3 -4 -2")).ends_with("Offer  +1 +2 +1 -4\nThen   +3 -2")
+  expect position(game_with("+1 +2 +1 +3 -4 -2"))
+    .ends_with("Offer  +1 +2 +1\nThen   +3\nOffer  -4\nThen   -2")
   expect position(game_with("+1 +2 -3 +3 -4")).ends_with("Offer  +1 +2 -3\nThen   +3 -4")
 
   // That ends when the wall is begun, and starts again if it all floats away.
   supply = "+1 +3 +1 +2 +2 -2 -4 -3"
   expect position(game_after(supply, "-2 a1")).ends_with("Offer  +1 +3 +1\nThen   +2 +2 -4 -3")
   expect position(game_after(supply, "-2 a1, +3 c1 a1, pass, pass"))
-    .ends_with("Offer  +1 +1 +2 -4\nThen   +2 -3")
+    .ends_with("Offer  +1 +1 +2\nThen   +2\nOffer  -4\nThen   -3")
 }
 
 // Each mason has caught a piece, and it's Ash's turn.

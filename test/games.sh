@@ -8,7 +8,7 @@ fail() { echo "$1"; tail -n 30 game; exit 1; }
 check_game() {
   [ "$(count 'wins, [0-9]+ to [0-9]+\.$|a draw')" = 1 ] || fail "the game didn't end"
   turns=$(count '^(Ash|Ivy) lays')
-  [ "$(count '^Offer')" = $((turns + 1)) ] || fail "a turn didn't print the wall"
+  [ "$(count '^Sky')" = $((turns + 1)) ] || fail "a turn didn't print the wall"
   sections=$(count 'tear away')
   [ "$(count '^(Ash|Ivy) (catches|lets it go)')" = $((2 * sections)) ] || fail "a catch is missing"
 
