@@ -13,3 +13,7 @@ test "each mistake is named" {
   expect parse(each("4 a1", "-1 a1", "catch a1")) fails :unknown_piece
   expect parse(each("-4 b1", "+1 c1 z9")) fails :unknown_place
 }
+
+test "a word too many isn't blamed on the piece" {
+  expect parse(each("lay -3 a1", "catch -3 a1", "catch -3 +3", "quit now")) fails :unknown_command
+}
