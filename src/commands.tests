@@ -17,3 +17,31 @@ test "each mistake is named" {
 test "a word too many isn't blamed on the piece" {
   expect parse(each("lay -3 a1", "catch -3 a1", "catch -3 +3", "quit now")) fails :unknown_command
 }
+
+fn mistake_in(words: [Text]) -> Mistake? {
+  _ = parse(words.join(" ")) catch mistake { return mistake }
+  none
+}
+
+fn with_word(take words: List<Text>, at: Int, word: Str) -> List<Text> {
+  words[at] = word
+  words
+}
+
+const vocabulary: List<Text> = ["try", "hand", "catch", "pass", "quit", "-3", "a1", "oops"]
+
+test "a line is only blamed on its piece if a real piece would mend it" {
+  words = List.filled_by(each(1..=4), _ => each(vocabulary))
+  if mistake_in(words) == :unknown_piece {
+    expect any at in 0..words.size { mistake_in(with_word(words, at, "-3")) is none }
+  }
+}
+
+test "a misspelled piece or place is named, in any move" (move: Move) {
+  words = "{each("", "try")} {spell(move)}".words().map(word => "{word}")
+  for at, word in words {
+    mistake = mistake_in(with_word(words, at, "oops"))
+    if Piece.parse(word) is not none { expect mistake == :unknown_piece }
+    if places.parse(word) is not none { expect mistake == :unknown_place }
+  }
+}
