@@ -34,6 +34,11 @@ fn parse_move(words: [Str]) -> Move {
 
 fn parse_lay(source: Source, words: [Str]) -> Lay {
   if not 2 <= words.size <= 3 { fail Mistake.unknown_command }
+
+  // A line such as "quit now" isn't an attempt at a lay.
+  has_places = words[1..].all(word => places.parse(word) is not none)
+  if Piece.parse(words[0]) is none and not has_places { fail Mistake.unknown_command }
+
   Lay {
     source,
     piece: parse_piece(words[0]),
