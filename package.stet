@@ -5,3 +5,4 @@ limits src/main.stet
   may run nothing
   // The computer has to ask the referee what a move would launch.
   only src/referee may use src/breakaway.tear
+  only src/breakaway may use src/wall.Wall.remove
