@@ -129,6 +129,7 @@ fn search(wall: Wall, trial: Candidate, next: Size, best: Candidate) -> Candidat
   }
 
   proved require trial.lift == net_lift(wall, trial.group)
+  proved require next * Int(i8.min_value()) <= trial.lift <= next * Int(i8.max_value())
   proved require is_free(wall, best.group) and best.lift == net_lift(wall, best.group)
   claim is_free(wall, result.group) and result.lift == net_lift(wall, result.group)
   claim every other: Group {

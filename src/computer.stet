@@ -4,18 +4,24 @@
 import random
 import ./full_search { can_secure, is_best, is_ceiling, is_secure, secures }
 import ./pieces { Mason }
-import ./referee { Game, Move }
+import ./referee { Game, Move, moves_left }
 import ./rules { has_ended, is_allowed }
 import ./wall { max_score }
 
 // No lead is this large.
 const unbounded = Int.max_value()
 
+type Bound = Int where -unbounded <= it <= unbounded
+type Turns = Int where it >= 1
+
 // Looks ahead until `turns` more pieces have been laid. Returns none if the game is over.
-pub fn choose(game: Game, turns: Int, edit rng: random.Rng) -> Move? {
-  require turns >= 1
+pub fn choose(game: Game, turns: Turns, edit rng: random.Rng) -> Move? {
   claim if result is some(move) { game.refusal(move) is none and is_best(game, move, turns) }
   claim (result is none) == has_ended(game)
+
+  // It goes at most two calls deep for each move that's left in the game.
+  claim never panics except ["deep recursion"]
+  claim terminates
 
   var forecasts = List<Forecast>()
   moves = game.legal_moves()
@@ -74,11 +80,13 @@ fn Forecast.tie_break(self, rival: Mason) -> (Int, Bool) {
 
 // Returns the lead that the mover can count on by moving to `next`. As in any alpha-beta search, a
 // result that isn't between `low` and `high` only says on which side of them the lead is.
-fn lead_after(game: Game, next: Game, turns: Int, low: Int, high: Int) -> Int {
+fn lead_after(game: Game, next: Game, turns: Turns, low: Bound, high: Bound) -> Int {
   claim min(high, -max_score) <= result <= max(low, max_score)
   claim every lead: Int {
     if low < lead <= high { (result >= lead) == is_secure(game, next, turns, lead) }
   }
+
+  decreases 2 * moves_left(next) + 1
 
   turns_left = if game.phase is :laying { turns - 1 } else { turns }
   if turns_left == 0 or next.is_over() { return next.lead(game.mover) }
@@ -91,11 +99,13 @@ fn lead_after(game: Game, next: Game, turns: Int, low: Int, high: Int) -> Int {
   }
 }
 
-fn best_lead(game: Game, turns: Int, low: Int, high: Int) -> Int {
+fn best_lead(game: Game, turns: Turns, low: Bound, high: Bound) -> Int {
   claim if not has_ended(game) { min(high, -max_score) <= result <= max(low, max_score) }
   claim every lead: Int {
     if low < lead <= high { (result >= lead) == can_secure(game, turns, lead) }
   }
+
+  decreases 2 * moves_left(game)
 
   var best = low
   moves = game.legal_moves()

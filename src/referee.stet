@@ -1,4 +1,6 @@
 // The state of a game, and the one function that changes it.
+must not panic
+
 import random
 import ./breakaway { is_settled }
 import ./pieces { Mason, Piece }
@@ -231,6 +233,7 @@ fn Game.lay(edit self, lay: Lay) {
 }
 
 fn remove_first(edit pile: List<Piece>, taken: Piece) {
+  proved require pile.has(taken)
   claim every piece: Piece {
     pile.count_of(piece) == (old pile).count_of(piece) - [taken].count_of(piece)
   }
@@ -239,6 +242,8 @@ fn remove_first(edit pile: List<Piece>, taken: Piece) {
 }
 
 fn Game.grab(edit self, piece: Piece) {
+  proved require @is_rising(piece)
+
   at = @rising.find_where(block => block.piece == piece) else panic("the piece isn't rising")
   @hands[Int(@mover)].pieces.push(@rising.remove(at).piece)
 }
