@@ -28,6 +28,7 @@ spec fn is_part_of(part: Group, whole: Group) -> Bool {
 pub fn tear(edit wall: Wall) -> List<Block> {
   claim is_settled(wall)
   claim result.size == 0 or result.sum(block => block.piece.pull) > 0
+  claim result.size != 1
 
   // Just the group that `find` gives leaves the wall, and every piece of it is returned.
   claim every place in 0..place_count {
@@ -47,6 +48,7 @@ pub fn tear(edit wall: Wall) -> List<Block> {
   spec before = wall
   group = find(wall)
   section = wall.remove(group)
+  proof none_rises_alone(before, group, section)
   prove every other: Group {
     if is_free(wall, other) { net_lift(wall, other) <= 0 }
   } by {
@@ -54,6 +56,27 @@ pub fn tear(edit wall: Wall) -> List<Block> {
   }
 
   section
+}
+
+// Only a brick could, and it takes along the piece that it's mortared to.
+proof fn none_rises_alone(wall: Wall, group: Group, section: [Block]) {
+  require is_free(wall, group) and section == blocks_in(wall.cells, group)
+  claim section.size != 1 or section.sum(block => block.piece.pull) <= 0
+
+  prove every place in 0..place_count {
+    if group[place] and wall.cells[place] is some(block) { section.has(block) }
+  } by {
+    prove range_list(0, place_count)[place] == place
+  }
+
+  if section.size == 1 {
+    block = section[0]
+    prove group[block.place] and wall.cells[block.place] == block
+    if block.mortar is some(other) {
+      prove wall.must_lift(block.place, other)
+      prove wall.cells[other] is some(joined) and section.has(joined)
+    }
+  }
 }
 
 // One tear is enough. A group that's free after it could have left with the section, so if it had

@@ -70,6 +70,10 @@ fn whole_set() -> List<Piece> {
 }
 
 pub fn Game.new(edit rng: random.Rng) -> Game {
+  // Ash goes first, with the whole set in the supply.
+  claim result.mover is :ash and result.phase is :laying
+  claim every piece: Piece { result.supply.count_of(piece) == piece.copies }
+
   var supply = whole_set()
   rng.shuffle(edit supply)
   Game {
@@ -172,6 +176,9 @@ pub fn Game.after(self, move: Move) -> Game {
     :first_catch => result.phase is :second_catch and result.mover != @mover
     :second_catch => result.phase is :laying and result.mover == @mover
   }
+
+  // A new section has a piece for each of them.
+  claim if result.phase is :first_catch { result.rising.size >= 2 }
 
   // A hand only gains the piece that its own mason catches.
   claim every mason: Mason {
