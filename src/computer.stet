@@ -2,7 +2,7 @@
 // and picks the one that leaves it furthest ahead against the best replies. That makes it launch
 // its rival's work when it can, and guard its own.
 import random
-import ./full_search { can_secure, is_best, is_ceiling, is_secure, secures }
+import ./full_search { can_secure, is_best, is_ceiling, is_secure, launches_most, secures, spared }
 import ./pieces { Mason }
 import ./referee { Game, Move, moves_left }
 import ./rules { has_ended, is_allowed }
@@ -41,16 +41,26 @@ pub fn choose(game: Game, turns: Turns, edit rng: random.Rng) -> Move? {
     any forecast in forecasts { forecast.move == move }
   }
 
+  prove every forecast in forecasts {
+    spared(game, forecast.move) == forecast.tie_break(game.mover.rival()).0
+  }
+
+  prove is_ranked(game, forecasts)
+
   var choice: Move? = none, best = -unbounded
   for at, forecast in forecasts {
     invariant (choice is none) == (at == 0) and (choice is none) == (best == -unbounded)
     invariant if choice is some(move) { secures(game, move, turns, best) }
+    invariant if choice is some(move) { launches_most(game, move, turns, best) }
     invariant every tried in forecasts[..at] {
       falls_short(game, tried.move, turns, best, unbounded)
     }
 
     lead = lead_after(game, forecast.next, turns, best, unbounded)
-    if lead > best { (choice, best) = (forecast.move, lead) }
+    if lead > best {
+      proof first_wins_tie(game, forecasts, at, turns, lead)
+      (choice, best) = (forecast.move, lead)
+    }
   }
 
   prove if choice is not none { is_ceiling(game, turns, best) }
@@ -63,6 +73,26 @@ spec fn is_true(game: Game, forecast: Forecast) -> Bool {
   is_allowed(game, forecast.move)
     and game.after(forecast.move) returns _
     and forecast.next == game.after(forecast.move)
+}
+
+// Every allowed move is there, and those that launch the most come first.
+spec fn is_ranked(game: Game, forecasts: [Forecast]) -> Bool {
+  (every move: Move {
+    if is_allowed(game, move) {
+      any i in 0..forecasts.size { forecasts[i].move == move }
+    }
+  })
+    and every j in 0..forecasts.size {
+      every i in 0..j {
+        spared(game, forecasts[i].move) <= spared(game, forecasts[j].move)
+      }
+    }
+}
+
+proof fn first_wins_tie(game: Game, forecasts: [Forecast], first: Int, turns: Int, lead: Int) {
+  require is_ranked(game, forecasts) and 0 <= first < forecasts.size
+  require every i in 0..first { not secures(game, forecasts[i].move, turns, lead) }
+  claim launches_most(game, forecasts[first].move, turns, lead)
 }
 
 // The move makes sure of no lead that's above `low`, up to `high`.

@@ -4,10 +4,12 @@ import ./referee { Game, Move, moves_left }
 import ./rules { has_ended, is_allowed }
 import ./wall { total }
 
-// The move makes sure of some lead, and no move makes sure of a larger one.
+// The move makes sure of some lead, no move makes sure of a larger one, and it wins any tie.
 pub spec fn is_best(game: Game, move: Move, turns: Int) -> Bool {
   any lead: Int {
-    secures(game, move, turns, lead) and is_ceiling(game, turns, lead)
+    secures(game, move, turns, lead)
+      and is_ceiling(game, turns, lead)
+      and launches_most(game, move, turns, lead)
   }
 }
 
@@ -15,6 +17,19 @@ pub spec fn is_ceiling(game: Game, turns: Int, lead: Int) -> Bool {
   every larger: Int {
     if larger > lead { not can_secure(game, turns, larger) }
   }
+}
+
+// No move that makes sure of this lead launches more of the rival's points.
+pub spec fn launches_most(game: Game, move: Move, turns: Int, lead: Int) -> Bool {
+  every other: Move {
+    if secures(game, other, turns, lead) { spared(game, move) <= spared(game, other) }
+  }
+}
+
+// The points that a move leaves the rival.
+pub spec fn spared(game: Game, move: Move) -> Int {
+  next = if is_allowed(game, move) and game.after(move) returns _ { game.after(move) } else { game }
+  total(next.wall, game.mover.rival())
 }
 
 // Whether the mover can be at least `lead` ahead once `turns` more pieces are laid.
