@@ -46,3 +46,12 @@ check_game
 # A huge line, and one that isn't text, are refused like any other mistake.
 { head -c 10000000 /dev/zero | tr '\0' x; printf '\n\377\376\n'; } | "$PROGRAM" > game
 [ "$(count "^That isn't a move")" = 2 ] || fail "a bad line wasn't refused"
+
+# Input that can't be read isn't taken for quitting.
+status=0
+"$PROGRAM" < . > game 2>&1 || status=$?
+[ "$status" = 1 ] || fail "a failed read exited with $status"
+
+# Three fresh games have the same seed once in a trillion tries.
+for _ in 1 2 3; do "$PROGRAM" < /dev/null | tail -n 1; done | sort -u > game
+[ "$(count 'use --seed')" -gt 1 ] || fail "every fresh game is the same"
