@@ -38,8 +38,8 @@ In that last game, type `-3 a1`, `+3 c1 a1` and `+3 b2 a1` to see a breakaway.
 
 - **Take** one of the first three pieces of the supply, or one from your hand. You can't use your
   hand on two turns running.
-- **Lay** it on the ground, or anywhere that has no gap under it. You may mortar it (█) to one piece
-  beside or under it. A brick has to be mortared.
+- **Lay** it on the ground, or anywhere that has no gap under it, up to the seventh course. You may
+  mortar it (█) to one piece beside or under it. A brick has to be mortared.
 - **A rising piece must lift** all that rests on it or is mortared to it. If some group's lift beats
   its weight, that section floats away.
 - **Catch** one of its pieces if you like. The mason who set it off chooses first, then the other.
@@ -51,6 +51,7 @@ In that last game, type `-3 a1`, `+3 c1 a1` and `+3 b2 a1` to see a breakaway.
 src/rules.stet states the rules of play apart from the referee's code. The claims about a move are
 on `Game.after`, which makes every real move and every forecast.
 
+- A game starts with the whole set in the supply, and Ash to lay.
 - After every move, no group that is free to rise has more lift than weight.
 - A section only escapes if its lift beats its weight. It takes all that rests on it or is mortared
   to it, and nothing that it could leave at no loss of lift. No piece is left over a gap.
@@ -60,7 +61,8 @@ on `Game.after`, which makes every real move and every forecast.
   that's made, by a person or the computer, is one of those.
 - A piece that's laid leaves the pile that the move names, and the other piles stay as they were.
   It goes in the place that's named, and belongs to the mason who laid it.
-- Each mason gets one chance to catch one piece of a section, and a hand grows in no other way.
+- Each mason gets one chance to catch one piece of a section, and a hand grows in no other way. A
+  section has at least two pieces, so there's one for each.
 - A piece scores 1 on the ground, and elsewhere one more than a piece under it. A mason's total is
   the sum for their pieces in the wall, so a breakaway costs them just their own that rise. The
   higher total wins, and equal totals draw.
@@ -68,19 +70,22 @@ on `Game.after`, which makes every real move and every forecast.
   that they may lay. Any catches come first. Until then there's a move to make, and a game can't go
   on for endless moves.
 - However many turns the computer is told to look ahead, no allowed move makes sure of a larger lead
-  by then than the one that it picks. src/full_search.stet says what that means.
+  by then than the one that it picks. Of those that do as well, none launches more of its rival's
+  points at once. src/full_search.stet says what that means.
+- The referee never panics. The computer's search ends, and doesn't panic if the stack holds out.
 
 The proofs stop at the referee's and the computer's answers, and say nothing of the text that
-reports them. They're about calls that return, so they don't rule out a panic or a slow search.
+reports them. They don't rule out a panic while a game is read or printed, or a slow search.
 
 ## What's only tested
 
-- How far each strength and a hint look ahead, who sits in which seat, and which of several equally
-  good moves the computer picks.
-- All that's printed. Through random games, the offer, the hands, the scores, each breakaway's
-  losses, `try` and the ending are compared with the referee's state.
-- Reading commands and options, the reason that's given for a refusal, how a game is set up, and
-  that a seed repeats it.
+- How far each strength and a hint look ahead, who sits in which seat, and that the computer would
+  rather catch than pass.
+- All that's printed. Through random games, each block and joint, the offer, the supply's order,
+  the hands, the scores, each breakaway's losses, `try` and the ending are compared with the
+  referee's state.
+- Reading commands and options, the reason that's given for a refusal, and that a seed repeats a
+  game while fresh games differ.
 - The proofs share the program's table of pieces, and its numbering of courses and columns.
 
 Two slow models also check the claims themselves. Breakaways are compared with one that tries every
