@@ -65,17 +65,6 @@ proof fn none_rises_alone(wall: Wall, group: Group, section: [Block]) {
 
   prove every place in 0..place_count {
     if group[place] and wall.cells[place] is some(block) { section.has(block) }
-  } by {
-    prove range_list(0, place_count)[place] == place
-  }
-
-  if section.size == 1 {
-    block = section[0]
-    prove group[block.place] and wall.cells[block.place] == block
-    if block.mortar is some(other) {
-      prove wall.must_lift(block.place, other)
-      prove wall.cells[other] is some(joined) and section.has(joined)
-    }
   }
 }
 

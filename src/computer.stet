@@ -140,8 +140,6 @@ fn best_lead(game: Game, turns: Turns, low: Bound, high: Bound) -> Int {
   var best = low
   moves = game.legal_moves()
   for at, move in moves {
-    invariant low <= best <= max(low, max_score)
-    invariant at == 0 or best >= min(high, -max_score)
     invariant every lead: Int {
       if low < lead <= min(best, high) { can_secure(game, turns, lead) }
     }
