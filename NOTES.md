@@ -1,12 +1,10 @@
 # Notes
 
 ## Open questions
-- Who is the "you" who "may catch one piece from any section that escapes"? Here it's both masons:
-  first the one who set the section off, and then the other. It could mean the first alone.
-- The spec doesn't say where mortar comes from. Here a mason makes at most one joint, as a piece is
-  laid. A brick has to have one, since a loose brick would fly off alone and serve as a pass.
-- The spec sets no height limit. Here the wall stops at seven courses, though the set could build
-  higher, and games do reach the top. A taller wall would let their last pieces score 8 or more.
+- `--record` takes an existing file if `--resume` is given "the same name". Here any two names for
+  one file count, such as `g.txt` and `./g.txt`. It could mean only the same spelling.
+- A file with a blank line above `bricks 1` resumes, but `save` won't replace it, since that isn't
+  its first line. Should it?
 
 ## Rules that must always hold
 1. After each turn, no group that is free to rise has more lift than weight.
@@ -16,7 +14,12 @@
 4. I may catch one piece from a section that escapes, and no more.
 5. The computer predicts breakaways by the referee's own test, and plays by the same rules as I do.
 6. A higher piece scores more, and only while it's in the wall.
-7. Every game comes to an end.
+7. Every game comes to an end: only so many moves can stand.
+8. After an undo or a resume, the game is exactly what the moves that stand make from the start, by
+   the referee's rules.
+9. Whatever is saved resumes as the same game.
+10. A failed or interrupted write leaves the earlier file whole.
+11. The computer's choice depends only on the seed, its strength and the moves that stand.
 
 ## Other rules
 - If several groups could rise, the one with the most lift to spare goes, and of those the smallest.
@@ -26,7 +29,8 @@
   just one other.
 - The whole supply is shown in order, so nothing is hidden from either mason. Ash goes first.
 - On bare ground, the supply's first stone is on offer wherever it is, and if it's far back it has
-  an Offer line of its own. If the mover has no stone that they may lay, the game ends in a draw.
+  an Offer line of its own. If the mover has no stone that they may lay, the game ends in a draw,
+  even with one in a resting hand.
 - If a pile has several pieces of the kind that's laid, the first of them is taken.
 - A mason can't pass instead of laying a piece.
 - A piece in a hand scores nothing. Once it's laid again, it scores for the mason who laid it.
@@ -34,3 +38,10 @@
   each prefers the one that launches the most of its rival's points, and a catch to a pass.
 - A refused line costs no turn. The end of the input is the same as `quit`, and exits with 0.
   Input that can't be read exits with 1.
+- A finished game has no prompt, so its last move can't be taken back, and only `--record` keeps it.
+- `save` replaces a file only if its first line is exactly `bricks 1`, apart from a Windows line end
+  or a byte-order mark. So it refuses an empty file. It doesn't expand `~`.
+- A file's four heading lines come in their order. As in a move, capitals and extra spaces are fine.
+  If the file ends before its heading does, the bad line is the one after its last.
+- A move or an undo is recorded before it's announced, over whatever the file then holds. A failure
+  to record goes to standard error, and doesn't change the exit code once play has begun.
