@@ -1,8 +1,7 @@
 // Bricks That Float Away: a building duel for the terminal.
 import cli
 import io
-import random
-import ./referee { Game }
+import ./history { History }
 import ./session { Player }
 
 // A building duel with buoyant bricks and heavy stones.
@@ -20,9 +19,7 @@ const fresh_seeds = 1_000_000
 fn main() -> u8 {
   options = cli.read<Options>("bricks") catch e { return cli.report(e) }
   seed = options.seed else Random.below(fresh_seeds)
-  var rng = random.new(seed)
-  game = Game.new(edit rng)
-  session.run(game, [options.ash, options.ivy], edit rng) catch e {
+  session.run(History.new(seed), [options.ash, options.ivy]) catch e {
     return io.report(1, "bricks: {e}")
   }
 

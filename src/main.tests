@@ -1,8 +1,10 @@
 // These tests run the real main on a simulated machine.
+import random
 import server/scenarios { run_command }
 import ./commands
 import ./computer
 import ./pieces { Mason, Piece }
+import ./history { History }
 import ./report
 
 fn with_program(scene: fn()) { scenarios.run(main, autostart: false, scene) }
@@ -98,11 +100,12 @@ test "the computer plays Ivy by default, and a hint doesn't change its reply" wi
 // Plays the first moves of a game, in which the computer searches `turns` ahead for `seat`. Returns
 // what its rival types, and all that's announced.
 fn opening(seat: Mason, turns: Int) -> (Text, Text) {
-  var rng = random.new(7), typed = "", announced = ""
-  var game = Game.new(edit rng)
-  while game.supply.size > 21 or game.mover == seat {
+  var history = History.new(7), typed = "", announced = ""
+  while history.game.supply.size > 21 or history.game.mover == seat {
+    game = history.game
     mason = game.mover
     choice = if mason == seat {
+      var rng = random.stream(7, history.steps.size)
       computer.choose(game, turns, edit rng)
     } else {
       game.legal_moves().first()
@@ -110,8 +113,9 @@ fn opening(seat: Mason, turns: Int) -> (Text, Text) {
 
     move = choice else panic("no move")
     if mason != seat { typed.add("{commands.spell(move)}\n") }
-    game = game.after(move)
-    announced.add("{report.event(mason, move, game).lines()[0]}\n")
+    expect game.refusal(move) is none
+    history.play(move)
+    announced.add("{report.event(mason, move, history.game).lines()[0]}\n")
   }
 
   (typed, announced)

@@ -3,6 +3,7 @@ import io
 import random
 import ./commands
 import ./computer
+import ./history { History }
 import ./referee { Game, Move }
 import ./report
 
@@ -15,31 +16,37 @@ pub table Player | lookahead: Int {
 }
 
 // The players are Ash's and then Ivy's.
-pub fn run(take game: Game, players: [Player; 2], edit rng: random.Rng) {
+pub fn run(take history: History, players: [Player; 2]) {
   var input = io.stdin()
-  Console.print("{report.rules}\n\n{report.position(game)}\n")
-  while not game.is_over() {
-    mason = game.mover
+  Console.print("{report.rules}\n\n{report.position(history.game)}\n")
+  while not history.game.is_over() {
+    mason = history.game.mover
     player = players[Int(mason)]
-    answer = if player is :human { ask(game, edit input) } else { think(game, player, edit rng) }
+    answer = if player is :human { ask(history.game, edit input) } else { reply(history, player) }
     move = answer else {
       Console.print("{mason.title} puts down the trowel, and the wall is left unfinished.")
       return
     }
 
-    game = game.after(move)
+    history.play(move)
+    game = history.game
     Console.print(report.event(mason, move, game))
     if game.phase is not :second_catch { Console.print("\n{report.position(game)}\n") }
   }
 
-  Console.print(report.ending(game))
+  Console.print(report.ending(history.game))
 }
 
 fn think(game: Game, player: Player, edit rng: random.Rng) -> Move {
   computer.choose(game, player.lookahead, edit rng) else panic("a game that isn't over has a move")
 }
 
-// A hint has a generator of its own, so that asking for one doesn't change the rival's play.
+// Each move has a generator of its own, so that a reply doesn't depend on the searches before it.
+fn reply(history: History, player: Player) -> Move {
+  var rng = random.stream(history.seed, history.steps.size)
+  think(history.game, player, edit rng)
+}
+
 fn hint(game: Game) -> Move {
   var rng = random.new(0)
   think(game, :human, edit rng)

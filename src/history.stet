@@ -1,0 +1,40 @@
+// A game together with the moves that stand, which are all that it takes to make it again.
+must not panic
+
+import random
+import ./referee { Game, Move }
+
+// A move, and the game that it was made in.
+pub data Step { game: Game, move: Move }
+
+pub type History { pub readonly seed: Int, pub readonly steps: List<Step>, pub readonly game: Game }
+  // The game is just what the moves that stand make from the start, by the referee's rules.
+  claim game_at(@steps, @game, 0) == start(@seed)
+  claim every at, step in @steps {
+    step.game.refusal(step.move) is none
+      and game_at(@steps, @game, at + 1) == step.game.after(step.move)
+  }
+
+// The game as it was after this many moves.
+spec fn game_at(steps: [Step], latest: Game, count: Int) -> Game {
+  if 0 <= count < steps.size { steps[count].game } else { latest }
+}
+
+fn start(seed: Int) -> Game {
+  var rng = random.new(seed)
+  Game.new(edit rng)
+}
+
+pub fn History.new(seed: Int) -> History {
+  claim result.seed == seed and result.steps.is_empty()
+
+  History { seed, steps: [], game: start(seed) }
+}
+
+pub fn History.play(edit self, move: Move) {
+  proved require @game.refusal(move) is none
+  claim @seed == old @seed and @steps == old @steps + [Step { game: old @game, move }]
+
+  next = @game.after(move)
+  @steps.push(Step { game: replace(edit @game, next), move })
+}
