@@ -3,7 +3,7 @@ import ./pieces { Piece }
 import ./places { Place }
 import ./referee { Lay, Move, Source }
 
-pub type Command = play(Move) | preview(Move) | hint | help | quit
+pub type Command = play(Move) | preview(Move) | moves | hint | help | quit
 
 pub table Mistake | message: Str {
   unknown_command | "That isn't a move. Type help to see what you can do."
@@ -15,6 +15,7 @@ pub fn parse(line: Str) -> Command {
   lowered = line.lower_ascii()
   words = lowered.words().list()
   match words {
+    ["moves"] => :moves
     ["hint"] => :hint
     ["help" | "?"] => :help
     ["quit" | "q"] => :quit

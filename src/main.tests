@@ -78,6 +78,7 @@ test "a refused or tried move costs no turn" with scenarios {
     ("pass", "Nothing is rising"),
     ("try +3 a1 c1", "Mortar needs a piece"),
     ("try -3 a1", "The wall would hold: Ash 1, Ivy 0."),
+    ("moves", "No moves yet.\n"),
     ("hint", "A master would play: -"),
     ("help", "BRICKS THAT FLOAT AWAY"),
   )
@@ -176,4 +177,18 @@ test "a fresh game's seed repeats it" with scenarios {
 test "a wrong option is refused" with scenarios {
   arguments = each("--seed many", "--ivy wizard")
   with_program(() => { expect run_command(arguments).exit_code == 2 })
+}
+
+// After these moves in `transcript`'s game, Ivy is asked to catch.
+const to_second_catch = "-3 a1\n+3 c1 a1\n+3 b2 a1\ncatch +3\n"
+
+test "the list has each move that stands, with its number and its mason" with scenarios {
+  with_program(() => {
+    output = transcript("{to_second_catch}moves\nPASS\n-2 e1\n-2 e1\nhand  +3 G1 e1\nMoves\n")
+    first_four = "1. Ash -3 a1\n2. Ivy +3 c1 a1\n3. Ash +3 b2 a1\n4. Ash catch +3\n"
+    expect output.contains(":\n{first_four}Ivy, catch")
+    expect output.contains(
+      ":\n{first_four}5. Ivy pass\n6. Ivy -2 e1\n7. Ash hand +3 g1 e1\nAsh, catch"
+    )
+  })
 }

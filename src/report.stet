@@ -1,5 +1,6 @@
 // All that the players are told about a game.
 import ./commands
+import ./history { Step }
 import ./picture
 import ./pieces { Mason, Piece }
 import ./places
@@ -22,6 +23,7 @@ pub const rules = """
     hand +3 e1 c1    lay a piece that you caught, but not on two turns running
     catch -4, pass   catch a piece of a rising section, or let it go
     try +3 e1 c1     see what a move would do, without making it
+    moves            list the moves so far
     hint, help, quit
   """
 
@@ -99,6 +101,17 @@ pub fn preview(move: Move, after: Game) -> Text {
   scores = Mason.all.map(mason => "{mason.title} {after.wall.score(mason)}").join(", ")
   if after.rising.is_empty() { return "The wall would hold: {scores}." }
   "That would launch {after.rising.map(block => places.name(block.place)).join(" ")}, leaving {scores}."
+}
+
+pub fn moves(steps: [Step]) -> Text {
+  if steps.is_empty() { return "No moves yet." }
+
+  var lines = List<Text>()
+  for at, step in steps {
+    lines.push("{at + 1}. {step.game.mover.title} {commands.spell(step.move)}")
+  }
+
+  lines.join("\n")
 }
 
 pub fn prompt(game: Game) -> Text {

@@ -22,7 +22,7 @@ pub fn run(take history: History, players: [Player; 2]) {
   while not history.game.is_over() {
     mason = history.game.mover
     player = players[Int(mason)]
-    answer = if player is :human { ask(history.game, edit input) } else { reply(history, player) }
+    answer = if player is :human { ask(history, edit input) } else { reply(history, player) }
     move = answer else {
       Console.print("{mason.title} puts down the trowel, and the wall is left unfinished.")
       return
@@ -53,9 +53,10 @@ fn hint(game: Game) -> Move {
 }
 
 // Asks until it gets a move that's allowed. Returns none if the player quits, or the input ends.
-fn ask(game: Game, edit input: io.Reader) -> Move? {
-  claim if succeeds and result is some(move) { game.refusal(move) is none }
+fn ask(history: History, edit input: io.Reader) -> Move? {
+  claim if succeeds and result is some(move) { history.game.refusal(move) is none }
 
+  game = history.game
   loop {
     Console.print(report.prompt(game))
     line = try input.read_line()
@@ -69,6 +70,7 @@ fn ask(game: Game, edit input: io.Reader) -> Move? {
         Console.print(report.refusal(reason))
       :play(move) => return move
       :preview(move) => Console.print(report.preview(move, game.after(move)))
+      :moves => Console.print(report.moves(history.steps))
       :hint => Console.print("A master would play: {commands.spell(hint(game))}")
       :help => Console.print("{report.rules}\n\n{report.position(game)}\n")
       :quit => return none
