@@ -3,7 +3,7 @@ import ./pieces { Piece }
 import ./places { Place }
 import ./referee { Lay, Move, Source }
 
-pub type Command = play(Move) | preview(Move) | moves | hint | help | quit
+pub type Command = play(Move) | preview(Move) | moves | undo | hint | help | quit
 
 pub table Mistake | message: Str {
   unknown_command | "That isn't a move. Type help to see what you can do."
@@ -16,6 +16,7 @@ pub fn parse(line: Str) -> Command {
   words = lowered.words().list()
   match words {
     ["moves"] => :moves
+    ["undo"] => :undo
     ["hint"] => :hint
     ["help" | "?"] => :help
     ["quit" | "q"] => :quit

@@ -38,3 +38,12 @@ pub fn History.play(edit self, move: Move) {
   next = @game.after(move)
   @steps.push(Step { game: replace(edit @game, next), move })
 }
+
+// Takes back the move at this position, and all that followed it.
+pub fn History.take_back(edit self, at: Size) {
+  proved require at < @steps.size
+  claim @seed == old @seed and @steps == (old @steps)[..at] and @game == (old @steps)[at].game
+
+  @game = @steps[at].game
+  @steps.truncate(at)
+}

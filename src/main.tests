@@ -79,6 +79,7 @@ test "a refused or tried move costs no turn" with scenarios {
     ("try +3 a1 c1", "Mortar needs a piece"),
     ("try -3 a1", "The wall would hold: Ash 1, Ivy 0."),
     ("moves", "No moves yet.\n"),
+    ("undo", "There's nothing to take back.\n"),
     ("hint", "A master would play: -"),
     ("help", "BRICKS THAT FLOAT AWAY"),
   )
@@ -190,5 +191,63 @@ test "the list has each move that stands, with its number and its mason" with sc
     expect output.contains(
       ":\n{first_four}5. Ivy pass\n6. Ivy -2 e1\n7. Ash hand +3 g1 e1\nAsh, catch"
     )
+  })
+}
+
+test "undo takes back a lay and its catches, and can go on to the start" with scenarios {
+  with_program(() => {
+    output = transcript("{to_second_catch}undo\nmoves\nundo\nUNDO\nmoves\nundo\n")
+    expect output.contains("""
+      or pass:
+      Ash takes back +3 b2 a1.
+
+                   b2
+      ┌─────────────┬─────────────┐
+      │░ a1 Ash -3 ░█  c1 Ivy +3  │     e1            g1            i1
+      └─────────────┴─────────────┴──────────────────────────────────────────
+      Ash    1 point
+      Ivy    1 point
+      Sky    0 pieces
+      Offer  +3 -2 -4
+      Then   +2 -2 +3 -3 +1 -3 +3 -2 +3 +2 +1 +1 -2 +2 -2 -4 -2 +3 -4 +3
+      Then   -2 -2 -3 +2
+
+      Ash, lay a piece (such as -4 b2):
+      1. Ash -3 a1
+      2. Ivy +3 c1 a1
+      Ash, lay a piece (such as -4 b2):
+      Ivy takes back +3 c1 a1.
+      """)
+
+    start = History.new(20).game
+    prompt = report.prompt(start)
+    expect output.contains("""
+      Ash takes back -3 a1.
+
+      {report.position(start)}
+
+      {prompt}
+      No moves yet.
+      {prompt}
+      There's nothing to take back.
+      {prompt}
+      """)
+  })
+}
+
+test "undo takes back the computer's reply too, and the same lay draws it again" with scenarios {
+  with_program(() => {
+    output = run_command("--seed 20", input: "-3 a1\nundo\n".repeat(10)).stdout
+    replies = output.lines().filter(line => line.starts_with("Ivy lays"))
+    expect replies.size == 10 and replies.all(reply => reply == replies[0])
+    expect output.count("-3 a1.\n\n{report.position(History.new(20).game)}\n\nAsh, lay") == 10
+  })
+}
+
+test "a lay of the computer's isn't taken back by itself" with scenarios {
+  with_program(() => {
+    output = run_command("--seed 20 --ash master --ivy human", input: "undo\nmoves\n").stdout
+    expect output.contains("):\nThere's nothing to take back.\nIvy, lay")
+    expect output.contains("):\n1. Ash ")
   })
 }

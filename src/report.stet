@@ -24,6 +24,7 @@ pub const rules = """
     catch -4, pass   catch a piece of a rising section, or let it go
     try +3 e1 c1     see what a move would do, without making it
     moves            list the moves so far
+    undo             take back the latest lay by a person, and all since
     hint, help, quit
   """
 
@@ -101,6 +102,10 @@ pub fn preview(move: Move, after: Game) -> Text {
   scores = Mason.all.map(mason => "{mason.title} {after.wall.score(mason)}").join(", ")
   if after.rising.is_empty() { return "The wall would hold: {scores}." }
   "That would launch {after.rising.map(block => places.name(block.place)).join(" ")}, leaving {scores}."
+}
+
+pub fn taking_back(step: Step) -> Text {
+  "{step.game.mover.title} takes back {commands.spell(step.move)}."
 }
 
 pub fn moves(steps: [Step]) -> Text {

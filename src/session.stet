@@ -3,7 +3,7 @@ import io
 import random
 import ./commands
 import ./computer
-import ./history { History }
+import ./history { History, Step }
 import ./referee { Game, Move }
 import ./report
 
@@ -15,6 +15,8 @@ pub table Player | lookahead: Int {
   master         | 4
 }
 
+type Action = play(Move) | take_back(at: Size) | quit
+
 // The players are Ash's and then Ivy's.
 pub fn run(take history: History, players: [Player; 2]) {
   var input = io.stdin()
@@ -22,16 +24,31 @@ pub fn run(take history: History, players: [Player; 2]) {
   while not history.game.is_over() {
     mason = history.game.mover
     player = players[Int(mason)]
-    answer = if player is :human { ask(history, edit input) } else { reply(history, player) }
-    move = answer else {
-      Console.print("{mason.title} puts down the trowel, and the wall is left unfinished.")
-      return
+    action: Action = if player is :human {
+      ask(history, players, edit input)
+    } else {
+      :play(reply(history, player))
     }
 
-    history.play(move)
-    game = history.game
-    Console.print(report.event(mason, move, game))
-    if game.phase is not :second_catch { Console.print("\n{report.position(game)}\n") }
+    match action {
+      :play(move) => {
+        history.play(move)
+        Console.print(report.event(mason, move, history.game))
+      }
+      :take_back(at) => {
+        announcement = report.taking_back(history.steps[at])
+        history.take_back(at)
+        Console.print(announcement)
+      }
+      :quit => {
+        Console.print("{mason.title} puts down the trowel, and the wall is left unfinished.")
+        return
+      }
+    }
+
+    if history.game.phase is not :second_catch {
+      Console.print("\n{report.position(history.game)}\n")
+    }
   }
 
   Console.print(report.ending(history.game))
@@ -52,14 +69,20 @@ fn hint(game: Game) -> Move {
   think(game, :human, edit rng)
 }
 
-// Asks until it gets a move that's allowed. Returns none if the player quits, or the input ends.
-fn ask(history: History, edit input: io.Reader) -> Move? {
-  claim if succeeds and result is some(move) { history.game.refusal(move) is none }
+// Finds the latest lay by a mason whom a person now plays.
+fn lay_to_undo(steps: [Step], players: [Player; 2]) -> Size? {
+  steps.find_last_where(step => step.move is :lay(_) and players[Int(step.game.mover)] is :human)
+}
+
+// Asks until it gets an action that's allowed. The end of the input counts as quitting.
+fn ask(history: History, players: [Player; 2], edit input: io.Reader) -> Action {
+  claim if succeeds and result is :play(move) { history.game.refusal(move) is none }
+  claim if succeeds and result is :take_back(at) { lay_to_undo(history.steps, players) == at }
 
   game = history.game
   loop {
     Console.print(report.prompt(game))
-    line = try input.read_line()
+    line = input.read_line() else return :quit
     command = commands.parse(line.utf8_lossy()) catch mistake {
       Console.print(mistake.message)
       continue
@@ -68,12 +91,14 @@ fn ask(history: History, edit input: io.Reader) -> Move? {
     match command {
       :play(move) | :preview(move) if game.refusal(move) is some(reason) =>
         Console.print(report.refusal(reason))
-      :play(move) => return move
+      :play(move) => return :play(move)
       :preview(move) => Console.print(report.preview(move, game.after(move)))
       :moves => Console.print(report.moves(history.steps))
+      :undo if lay_to_undo(history.steps, players) is some(at) => return :take_back(at)
+      :undo => Console.print("There's nothing to take back.")
       :hint => Console.print("A master would play: {commands.spell(hint(game))}")
       :help => Console.print("{report.rules}\n\n{report.position(game)}\n")
-      :quit => return none
+      :quit => return :quit
     }
   }
 }
