@@ -3,6 +3,9 @@ stet 55 sha384:26ddffcae810c9e652173bd82c143449b901fbec22662ef3d37be99e9c436ea6b
 // All that this program may access. If its code needs more, stet check says what to add.
 limits src/main.stet
   may run nothing
+  // A player can name any file after `save`.
+  may edit anything
+  only src/storage may use files except files.read
   // The computer has to ask the referee what a move would launch.
   only src/referee may use src/breakaway.tear
   only src/breakaway may use src/wall.Wall.remove

@@ -3,12 +3,13 @@ import ./pieces { Piece }
 import ./places { Place }
 import ./referee { Lay, Move, Source }
 
-pub type Command = play(Move) | preview(Move) | moves | undo | hint | help | quit
+pub type Command = play(Move) | preview(Move) | moves | undo | save(file: Text) | hint | help | quit
 
 pub table Mistake | message: Str {
   unknown_command | "That isn't a move. Type help to see what you can do."
   unknown_piece   | "A piece is a stone (-4, -3, -2) or a brick (+1, +2, +3)."
   unknown_place   | "There's no such place. Use the names in the picture, such as a1 or b2."
+  missing_file    | "Name the file to save to, as in: save game.txt"
 }
 
 pub fn parse(line: Str) -> Command {
@@ -17,6 +18,8 @@ pub fn parse(line: Str) -> Command {
   match words {
     ["moves"] => :moves
     ["undo"] => :undo
+    ["save"] => fail Mistake.missing_file
+    ["save", ..] => :save(line.trim()["save".size..].trim())
     ["hint"] => :hint
     ["help" | "?"] => :help
     ["quit" | "q"] => :quit

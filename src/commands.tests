@@ -45,3 +45,9 @@ test "a misspelled piece or place is named, in any move" (move: Move) {
     if places.parse(word) is not none { expect mistake == :unknown_place }
   }
 }
+
+test "a file's name is the rest of the line, with its capitals and inner spaces" {
+  name = each("a1", "save", "My  Game.TXT", "../Été/-3 a1")
+  expect parse(each("save {name}", " \tSAVE\t {name} \r")) == :save(name)
+  expect parse(each("save", " Save \t")) fails :missing_file
+}

@@ -2,7 +2,8 @@
 import cli
 import io
 import ./history { History }
-import ./session { Player }
+import ./players { Player }
+import ./session
 
 // A building duel with buoyant bricks and heavy stones.
 data Options {

@@ -1,6 +1,6 @@
 // These tests run the real main on a simulated machine.
 import random
-import server/scenarios { run_command }
+import server/scenarios { main_host, read_file, run_command, write_file }
 import ./commands
 import ./computer
 import ./pieces { Mason, Piece }
@@ -80,6 +80,10 @@ test "a refused or tried move costs no turn" with scenarios {
     ("try -3 a1", "The wall would hold: Ash 1, Ivy 0."),
     ("moves", "No moves yet.\n"),
     ("undo", "There's nothing to take back.\n"),
+    ("save g.txt", "Saved the game in g.txt.\n"),
+    ("save", "Name the file to save to"),
+    ("save nowhere/g.txt", "Can't save to \"nowhere/g.txt\": no such file or folder.\n"),
+    ("save .", "Won't replace .:"),
     ("hint", "A master would play: -"),
     ("help", "BRICKS THAT FLOAT AWAY"),
   )
@@ -249,5 +253,44 @@ test "a lay of the computer's isn't taken back by itself" with scenarios {
     output = run_command("--seed 20 --ash master --ivy human", input: "undo\nmoves\n").stdout
     expect output.contains("):\nThere's nothing to take back.\nIvy, lay")
     expect output.contains("):\n1. Ash ")
+  })
+}
+
+const heading = "bricks 1\nseed 20\nash human\nivy human\n"
+
+test "a game is saved between two catches" with scenarios {
+  with_program(() => {
+    output = transcript("{to_second_catch}SAVE My Game.txt\n")
+    expect output.contains("or pass:\nSaved the game in My Game.txt.\nIvy, catch")
+    expect read_file("My Game.txt") == "{heading}{to_second_catch}"
+  })
+}
+
+test "save replaces a file whose first line is a saved game's" with scenarios {
+  earlier = each("{heading}{to_second_catch}", "bricks 1", "\u{feff}bricks 1\r\nanything\r\n")
+  with_program(() => {
+    write_file("g.txt", earlier)
+    _ = transcript("-3 e1\n-2 a1\nundo\nsave g.txt\n")
+    expect read_file("g.txt") == "{heading}-3 e1\n"
+  })
+}
+
+test "save leaves any other file as it was" with scenarios {
+  notes = each("buy milk\n", "", "bricks 10\n", "bricks 1, mortar 2, trowels 3\n", "\n{heading}")
+  with_program(() => {
+    write_file("notes.txt", notes)
+    expect transcript("save notes.txt\n")
+      .contains("):\nWon't replace notes.txt: its first line isn't \"bricks 1\".\nAsh, lay")
+    expect read_file("notes.txt") == notes
+  })
+}
+
+test "a save to a full disk says so, and leaves the earlier file" with scenarios {
+  with_program(() => {
+    write_file("g.txt", heading)
+    main_host().edit_disk(disk => { disk.free_bytes = 0 })
+    output = transcript("-3 a1\nsave g.txt\n-2 e1\n")
+    expect output.contains("):\nCan't save to \"g.txt\": ") and output.contains("Ivy lays")
+    expect read_file("g.txt") == heading
   })
 }

@@ -4,16 +4,11 @@ import random
 import ./commands
 import ./computer
 import ./history { History, Step }
+import ./players { Player }
 import ./referee { Game, Move }
 import ./report
-
-// `lookahead` is how many turns the computer searches, to move for this player or give them a hint.
-pub table Player | lookahead: Int {
-  human          | 4
-  apprentice     | 1
-  journeyman     | 2
-  master         | 4
-}
+import ./saved_game
+import ./storage
 
 type Action = play(Move) | take_back(at: Size) | quit
 
@@ -74,6 +69,19 @@ fn lay_to_undo(steps: [Step], players: [Player; 2]) -> Size? {
   steps.find_last_where(step => step.move is :lay(_) and players[Int(step.game.mover)] is :human)
 }
 
+// Returns what to tell the player.
+fn save(name: Str, history: History, players: [Player; 2]) -> Text {
+  storage.save(name, saved_game.encode(history, players)) catch e {
+    return match e {
+      storage.OtherFile(_) =>
+        "Won't replace {name}: its first line isn't \"{saved_game.first_line}\"."
+      io.Error(error) => "Can't save to {error}."
+    }
+  }
+
+  "Saved the game in {name}."
+}
+
 // Asks until it gets an action that's allowed. The end of the input counts as quitting.
 fn ask(history: History, players: [Player; 2], edit input: io.Reader) -> Action {
   claim if succeeds and result is :play(move) { history.game.refusal(move) is none }
@@ -96,6 +104,7 @@ fn ask(history: History, players: [Player; 2], edit input: io.Reader) -> Action 
       :moves => Console.print(report.moves(history.steps))
       :undo if lay_to_undo(history.steps, players) is some(at) => return :take_back(at)
       :undo => Console.print("There's nothing to take back.")
+      :save(name) => Console.print(save(name, history, players))
       :hint => Console.print("A master would play: {commands.spell(hint(game))}")
       :help => Console.print("{report.rules}\n\n{report.position(game)}\n")
       :quit => return :quit
