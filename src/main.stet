@@ -1,29 +1,45 @@
 // Bricks That Float Away: a building duel for the terminal.
 import cli
 import io
+import system
 import ./history { History }
 import ./players { Player }
+import ./saved_game
 import ./session
 
 // A building duel with buoyant bricks and heavy stones.
 data Options {
-  ash: Player = :human,       // who plays Ash, and goes first
-  ivy: Player = :journeyman,  // who plays Ivy
-  seed: Int?,                 // repeat the game that had this seed
+  ash: Player?,       // who plays Ash, and goes first: human in a new game, unless given
+  ivy: Player?,       // who plays Ivy: journeyman in a new game, unless given
+  seed: Int?,         // repeat the game that had this seed
+  resume: cli.File?,  // go on with a saved game, and its players
+} where seed is none or resume is none, "--seed can't be used with --resume"
+
+Options is cli.Cli {
+  ash as "--ash", ivy as "--ivy", seed as "--seed N", resume as "--resume FILE"
 }
 
-Options is cli.Cli { ash as "--ash", ivy as "--ivy", seed as "--seed N" }
+const default_players: [Player; 2] = [:human, :journeyman]
 
 // A fresh seed is kept short, so that it's easy to type again.
 const fresh_seeds = 1_000_000
 
 fn main() -> u8 {
   options = cli.read<Options>("bricks") catch e { return cli.report(e) }
-  seed = options.seed else Random.below(fresh_seeds)
-  session.run(History.new(seed), [options.ash, options.ivy]) catch e {
-    return io.report(1, "bricks: {e}")
+  var history = History.new(options.seed else Random.below(fresh_seeds)), players = default_players
+  if options.resume is some(file) {
+    (history, players) = saved_game.decode(io.read(file.path()).utf8_lossy()) catch e {
+      return match e {
+        io.Error(error) => io.report(1, "bricks: {error}")
+        saved_game.BadLine(line) =>
+          io.report(1, "bricks: {file}, line {line.number}: {system.unquoted_line(line.reason)}")
+      }
+    }
   }
 
-  Console.print("For the same supply again, use --seed {seed}.")
+  players = [options.ash else players[0], options.ivy else players[1]]
+  session.run(history, players) catch e { return io.report(1, "bricks: {e}") }
+
+  Console.print("For the same supply again, use --seed {history.seed}.")
   0
 }

@@ -180,7 +180,7 @@ test "a fresh game's seed repeats it" with scenarios {
 }
 
 test "a wrong option is refused" with scenarios {
-  arguments = each("--seed many", "--ivy wizard")
+  arguments = each("--seed many", "--ivy wizard", "--resume", "--resume g.txt --seed 20")
   with_program(() => { expect run_command(arguments).exit_code == 2 })
 }
 
@@ -292,5 +292,84 @@ test "a save to a full disk says so, and leaves the earlier file" with scenarios
     output = transcript("-3 a1\nsave g.txt\n-2 e1\n")
     expect output.contains("):\nCan't save to \"g.txt\": ") and output.contains("Ivy lays")
     expect read_file("g.txt") == heading
+  })
+}
+
+// Resumes from g.txt.
+fn resumed(input: Str, options: Str = "") -> Text {
+  outcome = run_command("--resume g.txt {options}", input: input)
+  expect outcome.exit_code == 0 and outcome.stderr == ""
+  outcome.stdout
+}
+
+test "a game resumes between two catches, without its earlier moves being told" with scenarios {
+  with_program(() => {
+    _ = transcript("{to_second_catch}SAVE My Game.txt\n")
+    output = run_command(`--resume "My Game.txt"`, input: "moves\ncatch -3\n").stdout
+    expect output.starts_with(report.rules) and output.contains("↑")
+    expect output.lines().filter(line => is_announcement(line)) == ["Ivy catches a -3."]
+    expect output.contains("4. Ash catch +3\nIvy, catch one of -3 +3 (")
+    expect output.contains("""
+      Ash    0 points, holding +3
+      Ivy    0 points, holding -3
+      Sky    1 piece
+      Offer  -2 -4 +2
+      """)
+    expect output.contains("Ivy, lay")
+  })
+}
+
+test "undo wakes a resting hand, and reaches a resumed file's moves but not the file"
+    with scenarios {
+  with_program(() => {
+    write_file("g.txt", "{heading}{to_second_catch}")
+    output = resumed("catch -3\nhand -3 e1\nundo\nhand -3 a1\nundo\nundo\n")
+    [_, first, _, third] = output.split_text(" takes back ").list() else panic("not three undos")
+    expect first.contains("Ivy    0 points, holding -3\n")
+    expect first.contains("Ivy lays a caught -3 stone at a1.")
+    expect transcript("{to_second_catch}undo\n").cut_text(" takes back ").1 == third
+    expect read_file("g.txt") == "{heading}{to_second_catch}"
+  })
+}
+
+test "a seat that's given to the computer is saved so, and undo passes over it" with scenarios {
+  with_program(() => {
+    write_file("g.txt", "{heading}{to_second_catch}")
+    output = resumed("save h.txt\nundo\nundo\nmoves\n", "--ivy master")
+    [caught, laid] =
+      output.lines().filter(line => is_announcement(line)) else panic("not two moves")
+    expect caught.starts_with("Ivy catches") and laid.starts_with("Ivy lays")
+    expect read_file("h.txt")?.starts_with("bricks 1\nseed 20\nash human\nivy master\n") == true
+    expect output.lines().filter(line => line.contains(" takes back "))
+      == ["Ash takes back +3 b2 a1.", "Ash takes back -3 a1."]
+    expect output.contains("No moves yet.")
+  })
+}
+
+test "an option takes a seat from the file even if it names the default player" with scenarios {
+  with_program(() => {
+    write_file("g.txt", "bricks 1\nseed -5\nash master\nivy apprentice\n")
+    expect resumed("save g.txt\n", "--ash human").ends_with("use --seed -5.\n")
+    expect read_file("g.txt") == "bricks 1\nseed -5\nash human\nivy apprentice\n"
+  })
+}
+
+test "a bad line is named, and nothing is played" with scenarios {
+  (blank, number) = each(("", 6), ("\n", 7))
+  with_program(() => {
+    write_file("My Game.txt", "{heading}-3 a1\n{blank}+3 c1\n+3 b2 a1\ncatch +3\n")
+    outcome = run_command(`--resume "My Game.txt"`)
+    expect outcome.exit_code == 1 and outcome.stdout == ""
+    expect outcome.stderr.starts_with(
+      "bricks: My Game.txt, line {number}: A brick has to be mortared."
+    )
+  })
+}
+
+test "a file that can't be read is named" with scenarios {
+  with_program(() => {
+    outcome = run_command("--resume g.txt")
+    expect outcome.exit_code == 1 and outcome.stdout == ""
+    expect outcome.stderr == "bricks: \"g.txt\": no such file or folder\n"
   })
 }

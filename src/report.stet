@@ -25,7 +25,7 @@ pub const rules = """
     try +3 e1 c1     see what a move would do, without making it
     moves            list the moves so far
     undo             take back the latest lay by a person, and all since
-    save game.txt    keep the game for later
+    save game.txt    keep the game, to go on later with --resume game.txt
     hint, help, quit
   """
 

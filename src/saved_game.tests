@@ -1,0 +1,72 @@
+import random
+import ./pieces { Piece }
+import ./places
+import ./referee { Lay, Source }
+
+test "whatever is saved reads back as the same game" (seed: Int, players: [Player; 2]) {
+  var rng = random.new(seed), history = History.new(seed)
+  stop = rng.below(60)
+  while history.steps.size < stop and rng.choice(history.game.legal_moves()) is some(move) {
+    history.play(move)
+  }
+
+  expect decode(encode(history, players)) == (history, players)
+}
+
+test "every move there is reads back from its line" {
+  var moves = [Move.let_go] + Piece.all.map(piece => Move.grab(piece))
+  (source, piece) = (each(Source.all), each(Piece.all))
+  for place in places.all {
+    moves.push(:lay(Lay { source, piece, place, mortar: none }))
+    for mortar in places.all { moves.push(:lay(Lay { source, piece, place, mortar })) }
+  }
+
+  for move in moves {
+    expect read_move(Line { number: 5, text: commands.spell(move) }) == move
+  }
+}
+
+const heading = "bricks 1\nseed 20\nash human\nivy master\n"
+
+test "an edited file may have blank lines, Windows line ends, capitals and extra spaces" {
+  (history, players) = decode(
+    "\u{feff}\r\nbricks 1\r\n \t\r\nSeed  20 \r\nash human\r\nIvy MASTER\r\n\r\n -3  A1\r\n\n+3 c1\ta1"
+  )
+  expect encode(history, players) == "{heading}-3 a1\n+3 c1 a1\n"
+}
+
+test "a bad heading is rejected at its first bad line" {
+  (text, number, reason) = each(
+    ("", 1, "A saved game begins"),
+    ("\nbricks 2\nseed x\n", 2, "A saved game begins"),
+    ("bricks 1\n", 2, "Expected a seed"),
+    ("bricks 1\nseed 20 21\n", 2, "Expected a seed"),
+    ("bricks 1\nseed 9223372036854775808\n", 2, "Expected a seed"),
+    ("bricks 1\nseed 20\nivy human\nash human\n", 3, "Expected \"ash\""),
+    ("bricks 1\nseed 20\nash human\nivy wizard\n", 4, "Expected \"ivy\""),
+    ("bricks 1\nseed 20\nash human\n\n-3 a1\n", 5, "Expected \"ivy\""),
+    ("bricks 1\nseed 20\nash human", 4, "Expected \"ivy\""),
+  )
+  bad = bad_line(text) else panic("it was accepted")
+  expect bad.number == number and bad.reason.starts_with(reason)
+}
+
+fn bad_line(text: Str) -> BadLine? {
+  _ = decode(text) catch bad { return bad }
+  none
+}
+
+test "a command that isn't a move is rejected" {
+  line = each("undo", "hint", "moves", "quit", "save", "save g.txt", "try -2 e1", "seed 20")
+  expect bad_line("{heading}-3 a1\n{line}\n") == BadLine { number: 6, reason: "That isn't a move." }
+}
+
+test "a bad move gets the prompt's reason, ahead of any later mistake" {
+  (line, reason) = each(
+    ("-5 a1", commands.Mistake.unknown_piece.message),
+    ("-3 b1", commands.Mistake.unknown_place.message),
+    ("-4 a1", report.refusal(:not_on_offer)),
+    ("pass", report.refusal(:nothing_to_catch)),
+  )
+  expect bad_line("{heading}{line}\noops\n") == BadLine { number: 5, reason }
+}
