@@ -6,6 +6,7 @@ import ./history { History }
 import ./players { Player }
 import ./saved_game
 import ./session
+import ./storage
 
 // A building duel with buoyant bricks and heavy stones.
 data Options {
@@ -13,10 +14,15 @@ data Options {
   ivy: Player?,       // who plays Ivy: journeyman in a new game, unless given
   seed: Int?,         // repeat the game that had this seed
   resume: cli.File?,  // go on with a saved game, and its players
+  record: cli.File?,  // save the game after every move, in a new file or the resumed one
 } where seed is none or resume is none, "--seed can't be used with --resume"
 
 Options is cli.Cli {
-  ash as "--ash", ivy as "--ivy", seed as "--seed N", resume as "--resume FILE"
+  ash as "--ash",
+  ivy as "--ivy",
+  seed as "--seed N",
+  resume as "--resume FILE",
+  record as "--record FILE"
 }
 
 const default_players: [Player; 2] = [:human, :journeyman]
@@ -38,7 +44,18 @@ fn main() -> u8 {
   }
 
   players = [options.ash else players[0], options.ivy else players[1]]
-  session.run(history, players) catch e { return io.report(1, "bricks: {e}") }
+  record = options.record?.path()
+  if record is some(path) {
+    storage.start_record(
+      path,
+      saved_game.encode(history, players),
+      options.resume?.path(),
+    ) catch e {
+      return io.report(1, "bricks: can't record to {e}")
+    }
+  }
+
+  session.run(history, players, record) catch e { return io.report(1, "bricks: {e}") }
 
   Console.print("For the same supply again, use --seed {history.seed}.")
   0

@@ -1,6 +1,9 @@
 // These tests run the real main on a simulated machine.
 import random
-import server/scenarios { main_host, read_file, run_command, write_file }
+import server/scenarios {
+  HostProcess, becomes_true, check_all_or_nothing, check_concurrent, main_host, read_file,
+  run_command, start_command, write_file,
+}
 import ./commands
 import ./computer
 import ./pieces { Mason, Piece }
@@ -372,4 +375,96 @@ test "a file that can't be read is named" with scenarios {
     expect outcome.exit_code == 1 and outcome.stdout == ""
     expect outcome.stderr == "bricks: \"g.txt\": no such file or folder\n"
   })
+}
+
+test "a whole game is recorded, and plays out the same from wherever it's cut" with scenarios {
+  set_time_limit(120s)
+  with_program(() => {
+    played = run_command("--seed 7 --ash apprentice --record g.txt")
+    expect played.exit_code == 0
+    whole = read_file("g.txt") else panic("nothing was recorded")
+    lines = whole.lines()
+    expect lines.size == 4 + played.stdout.lines().count(line => is_announcement(line))
+
+    expect run_command("--seed 7 --ash apprentice --record g.txt").exit_code == 1
+    expect read_file("g.txt") == whole
+
+    for cut in 4..=lines.size {
+      write_file("h.txt", lines[..cut].join("\n"))
+      expect run_command("--resume h.txt --record h.txt").exit_code == 0
+      expect read_file("h.txt") == whole
+    }
+
+    last = saved_game.decode(whole).0.game
+    ending = "\n{report.position(last)}\n\n{report.ending(last)}\n"
+    expect played.stdout.contains(ending) and resumed("").contains(ending)
+
+    write_file("g.txt", "{whole}pass\n")
+    overlong = run_command("--resume g.txt")
+    expect overlong.exit_code == 1
+    expect overlong.stderr == "bricks: g.txt, line {lines.size + 1}: The game is over.\n"
+  })
+}
+
+test "a record that can't begin stops the game before play, and harms no file" with scenarios {
+  arguments = each(
+    "--record g.txt",
+    "--resume h.txt --record g.txt",
+    "--resume bad.txt --record bad.txt",
+    "--record nowhere/g.txt",
+  )
+  files = [("g.txt", "{heading}"), ("h.txt", "{heading}-3 a1\n"), ("bad.txt", "{heading}oops\n")]
+  with_program(() => {
+    for (name, text) in files { write_file(name, text) }
+    outcome = run_command(arguments)
+    expect outcome.exit_code == 1 and outcome.stdout == "" and outcome.stderr.contains(".txt")
+    for (name, text) in files { expect read_file(name) == text }
+  })
+}
+
+test "a resumed game is recorded in a new file, or its own by another name" with scenarios {
+  (given, name) = each(("h.txt", "h.txt"), ("./g.txt", "g.txt"))
+  with_program(() => {
+    write_file("g.txt", "\n{heading}-3 A1\r\n")
+    _ = resumed("", "--record {given}")
+    expect read_file(name) == "{heading}-3 a1\n"
+  })
+}
+
+fn type_until(game: HostProcess, line: Str, answer: Str) {
+  game.type_text("{line}\n")
+  expect becomes_true(1s, () => game.stdout().contains(answer))
+}
+
+test "a record follows each move and undo, and catches up after a failure" with scenarios {
+  with_program(() => {
+    game = start_command("--seed 20 --ivy human --record g.txt")
+    type_until(game, "moves", "No moves yet.")
+    expect read_file("g.txt") == heading
+
+    main_host().edit_disk(disk => { disk.free_bytes = 0 })
+    type_until(game, "-3 a1", "Ivy, lay")
+    expect game.stderr().starts_with("bricks: can't record to \"g.txt\": ")
+    expect read_file("g.txt") == heading
+
+    main_host().edit_disk(disk => { disk.free_bytes = 1_000_000 })
+    type_until(game, "+3 c1 a1", "Ivy lays")
+    expect read_file("g.txt") == "{heading}-3 a1\n+3 c1 a1\n"
+
+    type_until(game, "undo", "Ivy takes back")
+    game.signal(:int)
+    expect game.wait_for_exit(1s) is not none
+    expect read_file("g.txt") == "{heading}-3 a1\n" and game.stderr().lines().size == 1
+  })
+}
+
+test "a kill, a power cut or a failing disk leaves a record whole" with scenarios {
+  with_program(() => {
+    write_file("g.txt", "\n{heading}{to_second_catch}")
+    check_all_or_nothing("--resume g.txt --record g.txt --ash master")
+  })
+}
+
+test "of two games that begin to record in one file at once, one is refused" with scenarios {
+  with_program(() => check_concurrent("--seed 1 --record g.txt", "--seed 2 --record g.txt"))
 }

@@ -13,7 +13,7 @@ import ./storage
 type Action = play(Move) | take_back(at: Size) | quit
 
 // The players are Ash's and then Ivy's.
-pub fn run(take history: History, players: [Player; 2]) {
+pub fn run(take history: History, players: [Player; 2], record: Path?) {
   var input = io.stdin()
   Console.print("{report.rules}\n\n{report.position(history.game)}\n")
   while not history.game.is_over() {
@@ -25,15 +25,15 @@ pub fn run(take history: History, players: [Player; 2]) {
       :play(reply(history, player))
     }
 
-    match action {
+    announcement = match action {
       :play(move) => {
         history.play(move)
-        Console.print(report.event(mason, move, history.game))
+        report.event(mason, move, history.game)
       }
       :take_back(at) => {
-        announcement = report.taking_back(history.steps[at])
+        step = history.steps[at]
         history.take_back(at)
-        Console.print(announcement)
+        report.taking_back(step)
       }
       :quit => {
         Console.print("{mason.title} puts down the trowel, and the wall is left unfinished.")
@@ -41,6 +41,14 @@ pub fn run(take history: History, players: [Player; 2]) {
       }
     }
 
+    // This comes first, so that Ctrl-C can't lose a move that the players have seen.
+    if record is some(path) {
+      storage.update_record(path, saved_game.encode(history, players)) catch e {
+        Log.line("bricks: can't record to {e}. The next move will try again.")
+      }
+    }
+
+    Console.print(announcement)
     if history.game.phase is not :second_catch {
       Console.print("\n{report.position(history.game)}\n")
     }

@@ -14,6 +14,17 @@ pub fn save(name: Str, text: Str) {
   io.save(path, text)
 }
 
+// Writes a record for the first time. Its file has to be new, or the one that was resumed.
+pub fn start_record(path: Path, text: Str, resumed: Path?) {
+  if resumed is some(source) and io.is_same_file(source, path) {
+    io.save(path, text)
+  } else {
+    io.save_new(path, text)
+  }
+}
+
+pub fn update_record(path: Path, text: Str) { io.save(path, text) }
+
 // This leaves room for a byte-order mark and a Windows line end.
 const max_first_line_bytes = "\u{feff}{saved_game.first_line}\r\n".size
 
