@@ -17,6 +17,7 @@ pub const rules = """
   each mason may catch one of its pieces to lay later.
 
   When the supply runs out, each of your pieces in the wall scores its height.
+  If you have no stone to lay on bare ground, you and your rival draw.
 
     -4 c1            lay a stone from the offer at c1
     +3 e1 c1         lay a brick at e1, mortared to c1
