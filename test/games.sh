@@ -55,3 +55,16 @@ status=0
 # Three fresh games have the same seed once in a trillion tries.
 for _ in 1 2 3; do "$PROGRAM" < /dev/null | tail -n 1; done | sort -u > game
 [ "$(count 'use --seed')" -gt 1 ] || fail "every fresh game is the same"
+
+# A save can go outside the working folder, and doesn't wait on a pipe.
+mkdir inner
+(cd inner && printf -- '-3 a1\nsave ../moves\nsave ../My Game.txt\n' |
+  timeout 60 "$PROGRAM" --seed 20 --ivy human) > game
+[ "$(count "^Won't replace ../moves")" = 1 ] || fail "a pipe wasn't refused"
+printf 'bricks 1\nseed 20\nash human\nivy human\n-3 a1\n' | cmp - 'My Game.txt'
+
+# A masters' game goes on the same way from a cut record, past a million blank lines.
+"$PROGRAM" --seed=-9223372036854775808 --ash master --ivy master --record whole < /dev/null > game
+{ head -n 10 whole; yes '' | head -n 1000000; sed -n 11,20p whole; } > cut
+"$PROGRAM" --resume cut --record cut < /dev/null > game
+cmp whole cut
