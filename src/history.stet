@@ -47,3 +47,24 @@ pub fn History.take_back(edit self, at: Size) {
   @game = @steps[at].game
   @steps.truncate(at)
 }
+
+// However two games were played, taken back or resumed, the same seed and moves make them the same.
+pub proof fn moves_decide_game(a: History, b: History) {
+  require have_same_moves(a, b)
+  claim a.game == b.game
+
+  agree_after(a, b, a.steps.size)
+}
+
+pub spec fn have_same_moves(a: History, b: History) -> Bool {
+  a.seed == b.seed
+    and a.steps.size == b.steps.size
+    and every at in 0..a.steps.size { a.steps[at].move == b.steps[at].move }
+}
+
+proof fn agree_after(a: History, b: History, count: Int) {
+  require have_same_moves(a, b) and 0 <= count <= a.steps.size
+  claim game_at(a.steps, a.game, count) == game_at(b.steps, b.game, count)
+
+  if count > 0 { agree_after(a, b, count - 1) }
+}

@@ -8,6 +8,10 @@ import ./saved_game
 import ./session
 import ./storage
 
+// Files only change by these two calls, which write all of a file or leave it as it was.
+claim never uses files except [files.read, io.save, io.save_new]
+claim before io.save(_, _, durable) { durable }
+
 // A building duel with buoyant bricks and heavy stones.
 data Options {
   ash: Player?,       // who plays Ash, and goes first: human in a new game, unless given

@@ -3,7 +3,7 @@ import io
 import random
 import ./commands
 import ./computer
-import ./history { History, Step }
+import ./history { History, Step, have_same_moves }
 import ./players { Player }
 import ./referee { Game, Move }
 import ./report
@@ -67,6 +67,13 @@ fn reply(history: History, player: Player) -> Move {
   think(history.game, player, edit rng)
 }
 
+pub proof fn moves_decide_reply(a: History, b: History, player: Player) {
+  require have_same_moves(a, b)
+  claim if reply(a, player) returns first and reply(b, player) returns second { first == second }
+
+  history.moves_decide_game(a, b)
+}
+
 fn hint(game: Game) -> Move {
   var rng = random.new(0)
   think(game, :human, edit rng)
@@ -74,7 +81,16 @@ fn hint(game: Game) -> Move {
 
 // Finds the latest lay by a mason whom a person now plays.
 fn lay_to_undo(steps: [Step], players: [Player; 2]) -> Size? {
+  claim if result is some(at) { at < steps.size and is_lay_by_person(steps[at], players) }
+  claim every later, step in steps {
+    if is_lay_by_person(step, players) { result is some(at) and later <= at }
+  }
+
   steps.find_last_where(step => step.move is :lay(_) and players[Int(step.game.mover)] is :human)
+}
+
+spec fn is_lay_by_person(step: Step, players: [Player; 2]) -> Bool {
+  step.move is :lay(_) and players[if step.game.mover is :ash { 0 } else { 1 }] is :human
 }
 
 // Returns what to tell the player.

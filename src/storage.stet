@@ -7,6 +7,8 @@ pub type OtherFile {}
 
 // Writes a saved game to the file that a player named at the prompt.
 pub fn save(name: Str, text: Str) {
+  claim before io.save(replaced, _, _) { last is_saved_game(replaced) returned true }
+
   // The player is the one who runs the program, and may keep a game anywhere.
   path = system.any_path(name)
   if not io.exists(path) { return io.save_new(path, text) }
@@ -16,6 +18,8 @@ pub fn save(name: Str, text: Str) {
 
 // Writes a record for the first time. Its file has to be new, or the one that was resumed.
 pub fn start_record(path: Path, text: Str, resumed: Path?) {
+  claim if resumed is none { io.save never called }
+
   if resumed is some(source) and io.is_same_file(source, path) {
     io.save(path, text)
   } else {
