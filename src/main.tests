@@ -291,8 +291,9 @@ test "save leaves any other file as it was" with scenarios {
   notes = each("buy milk\n", "", "bricks 10\n", "bricks 1, mortar 2, trowels 3\n", "\n{heading}")
   with_program(() => {
     write_file("notes.txt", notes)
-    expect transcript("save notes.txt\n")
-      .contains("):\nWon't replace notes.txt: its first line isn't \"bricks 1\".\nAsh, lay")
+    expect transcript("save notes.txt\n").contains(
+      "):\nWon't replace notes.txt: it isn't a saved game whose first line is \"bricks 1\".\nAsh, lay"
+    )
     expect read_file("notes.txt") == notes
   })
 }

@@ -97,8 +97,7 @@ spec fn is_lay_by_person(step: Step, players: [Player; 2]) -> Bool {
 fn save(name: Str, history: History, players: [Player; 2]) -> Text {
   storage.save(name, saved_game.encode(history, players)) catch e {
     return match e {
-      storage.OtherFile(_) =>
-        "Won't replace {name}: its first line isn't \"{saved_game.first_line}\"."
+      storage.OtherFile(_) => "Won't replace {name}: it isn't a saved game whose first line is \"{saved_game.first_line}\"."
       io.Error(error) => "Can't save to {error}."
     }
   }
