@@ -21,6 +21,8 @@ bricks that pull upward. One added brick can tear a whole section into the sky:
     tmp/main                           # you are Ash, against a journeyman
     tmp/main --ivy master              # or apprentice, for an easier game
     tmp/main --ash master              # watch the computer play itself
+    tmp/main --record game.txt         # save after every move, in a new file
+    tmp/main --resume game.txt         # go on with a saved game
     tmp/main --ivy human --seed 20     # two people, and a supply that repeats
 
 In that last game, type `-3 a1`, `+3 c1 a1` and `+3 b2 a1` to see a breakaway.
@@ -32,6 +34,9 @@ In that last game, type `-3 a1`, `+3 c1 a1` and `+3 b2 a1` to see a breakaway.
 | `hand +3 e1 c1` | do the same with a brick that you caught |
 | `catch -4`, `pass` | catch a piece of a rising section, or let it go |
 | `try +3 e1 c1` | see what a move would do |
+| `moves` | list the moves that stand |
+| `undo` | take back the latest lay by a person, and all that followed it |
+| `save game.txt` | keep the game for later |
 | `hint`, `help`, `quit` | ask a master, read the rules, or leave |
 
 ## The rules
@@ -45,6 +50,25 @@ In that last game, type `-3 a1`, `+3 c1 a1` and `+3 b2 a1` to see a breakaway.
 - **Catch** one of its pieces if you like. The mason who set it off chooses first, then the other.
 - **When the supply runs out,** each piece that you laid scores its height, if it's still in the
   wall: 1 on the ground, and up to 7. The higher score wins.
+- **If the ground is bare,** and the mover has no stone to lay, the game is a draw.
+
+## Keeping a game
+
+`save FILE` writes a heading, and then each move that stands. It only replaces a file whose first
+line is `bricks 1`.
+
+    bricks 1
+    seed 20
+    ash human
+    ivy journeyman
+    -3 a1
+
+`--record FILE` writes the same at the start, and after every move and undo. It refuses a file that
+exists, unless that's the one being resumed: `--resume game.txt --record game.txt`.
+
+`--resume FILE` goes on from where the file stops, and doesn't change it. `--ash` and `--ivy` can
+change the seats, but `--seed` is refused. You may edit the file, and write any allowed move as you
+would type it. If a line is wrong, you're told its number and why, and nothing is played.
 
 ## What's proved
 
@@ -73,6 +97,15 @@ on `Game.after`, which makes every real move and every forecast.
   by then than the one that it picks. Of those that do as well, none launches more of its rival's
   points at once. src/full_search.stet says what that means.
 - The referee never panics. The computer's search ends, and doesn't panic if the stack holds out.
+- After any move, undo or resume, the game is just what the moves that stand make from the seed's
+  start, and the referee allows each of them. That a resume finds the file's moves is only tested.
+- An undo picks the latest lay by a mason whom a person now plays. Taking a move back leaves just
+  the moves before it.
+- The same seed, moves and strength draw the same reply from the computer.
+- Files are only written by Stet's `io.save` and `io.save_new`. Those are trusted to leave the
+  earlier file whole if they fail or are interrupted.
+- `save` only replaces a file that has just passed its check for a saved game. The check itself is
+  only tested.
 
 The proofs stop at the referee's and the computer's answers, and say nothing of the text that
 reports them. They don't rule out a panic while a game is read or printed, or a slow search.
@@ -86,9 +119,14 @@ reports them. They don't rule out a panic while a game is read or printed, or a 
   referee's state.
 - Reading commands and options, the reason that's given for a refusal, and that a seed repeats a
   game while fresh games differ.
+- That whatever is saved resumes as the same game. Every possible move is read back from its line,
+  random games are read back whole, and one recorded game is resumed from each of its moves.
+- Which files `--resume` and `--record` refuse, and that a record follows each move and undo. A
+  record is also put through a full disk, kills and power cuts, and two games that race to begin it.
 - The proofs share the program's table of pieces, and its numbering of courses and columns.
 
 Two slow models also check the claims themselves. Breakaways are compared with one that tries every
 subset of a wall's pieces, and the computer's choices with a full search of up to four turns.
 
-The build refuses any module but the referee that tears a wall.
+The build refuses any module but the referee that tears a wall, and any but src/storage.stet that
+writes a file.
