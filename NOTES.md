@@ -1,16 +1,16 @@
 # Notes
 
 ## Open questions
-- `--record` takes an existing file if `--resume` is given "the same name". Here any two names for
-  one file count, such as `g.txt` and `./g.txt`. It could mean only the same spelling.
-- A file with a blank line above `bricks 1` resumes, but `save` won't replace it, since that isn't
-  its first line. Should it?
+- A short game has to resume as the same game, but no form is given for its file. Here its second
+  line is `seed 20 pieces 6`, so the heading keeps its four lines. Is that the form you want?
+- `--pieces` with `--resume` is a usage error, as `--seed` is, even if it's 29 or the file's own
+  number. Should a number that matches the file be allowed?
 
 ## Rules that must always hold
 1. After each turn, no group that is free to rise has more lift than weight.
 2. A section only escapes if its lift beats its weight, and it takes along everything that rests on
    it or is mortared to it. Nothing is left hanging, and nothing else goes.
-3. Every piece is in the supply, the wall, a hand or the sky. None is lost or doubled.
+3. Every piece of a game is in the supply, the wall, a hand or the sky. None is lost or doubled.
 4. I may catch one piece from a section that escapes, and no more.
 5. The computer predicts breakaways by the referee's own test, and plays by the same rules as I do.
 6. A higher piece scores more, and only while it's in the wall.
@@ -19,7 +19,11 @@
    the referee's rules.
 9. Whatever is saved resumes as the same game.
 10. A failed or interrupted write leaves the earlier file whole.
-11. The computer's choice depends only on the seed, its strength and the moves that stand.
+11. The computer's choice depends only on the seed, the number of pieces, its strength and the moves
+    that stand.
+12. A short game has exactly the first N pieces of its seed's supply, and keeps every other rule.
+    The other pieces are never shown, offered or counted in the sky.
+13. A full game plays, prints and saves the same with `--pieces 29` as without it.
 
 ## Other rules
 - If several groups could rise, the one with the most lift to spare goes, and of those the smallest.
@@ -40,7 +44,10 @@
   Input that can't be read exits with 1.
 - A finished game has no prompt, so its last move can't be taken back, and only `--record` keeps it.
 - `save` replaces a file only if its first line is exactly `bricks 1`, apart from a Windows line end
-  or a byte-order mark. So it refuses an empty file. It doesn't expand `~`.
+  or a byte-order mark. So it refuses an empty file, and one with a blank line above `bricks 1`,
+  though that resumes. It doesn't expand `~`.
+- `--record` takes any name for the resumed file as the same, such as `g.txt` and `./g.txt`.
+- A file with no number of pieces, or with `pieces 29`, is a full game, and is saved with none.
 - A file's four heading lines come in their order. As in a move, capitals and extra spaces are fine.
   If the file ends before its heading does, the bad line is the one after its last.
 - A move or an undo is recorded before it's announced, over whatever the file then holds. A failure
