@@ -57,6 +57,15 @@ test "four turns ahead, its choice is still as good as a full search's" {
   expect choose(game, 4, edit rng) is some(move) and model_choices(game, 4).has(move)
 }
 
+test "in a game of three or four pieces, it plays for the ending from the first move" {
+  var rng = random.new(each(0..4))
+  var game = Game.new(edit rng, each(3, 4))
+  while choose(game, 4, edit rng) is some(move) {
+    expect model_choices(game, 4).has(move)
+    game = game.after(move)
+  }
+}
+
 // Only a search of just four turns finds that Ivy should start afresh, and not build on this.
 pub fn four_turn_puzzle() -> Game {
   game_after("-2 +1 -3 +2 +2 -3 +2 +3 +3 -3 -2 -2", "-2 a1, +1 c1 a1, -3 b2 a1")

@@ -2,14 +2,20 @@
 must not panic
 
 import random
+import ./pieces { PieceCount, set_size }
 import ./referee { Game, Move }
 
 // A move, and the game that it was made in.
 pub data Step { game: Game, move: Move }
 
-pub type History { pub readonly seed: Int, pub readonly steps: List<Step>, pub readonly game: Game }
+pub type History {
+  pub readonly seed: Int,
+  pub readonly piece_count: PieceCount,
+  pub readonly steps: List<Step>,
+  pub readonly game: Game,
+}
   // The game is just what the moves that stand make from the start, by the referee's rules.
-  claim game_at(@steps, @game, 0) == start(@seed)
+  claim game_at(@steps, @game, 0) == start(@seed, @piece_count)
   claim every at, step in @steps {
     step.game.refusal(step.move) is none
       and game_at(@steps, @game, at + 1) == step.game.after(step.move)
@@ -20,20 +26,21 @@ spec fn game_at(steps: [Step], latest: Game, count: Int) -> Game {
   if 0 <= count < steps.size { steps[count].game } else { latest }
 }
 
-fn start(seed: Int) -> Game {
+fn start(seed: Int, piece_count: PieceCount) -> Game {
   var rng = random.new(seed)
-  Game.new(edit rng)
+  Game.new(edit rng, piece_count)
 }
 
-pub fn History.new(seed: Int) -> History {
-  claim result.seed == seed and result.steps.is_empty()
+pub fn History.new(seed: Int, piece_count: PieceCount = set_size) -> History {
+  claim result.seed == seed and result.piece_count == piece_count and result.steps.is_empty()
 
-  History { seed, steps: [], game: start(seed) }
+  History { seed, piece_count, steps: [], game: start(seed, piece_count) }
 }
 
 pub fn History.play(edit self, move: Move) {
   proved require @game.refusal(move) is none
-  claim @seed == old @seed and @steps == old @steps + [Step { game: old @game, move }]
+  claim @seed == old @seed and @piece_count == old @piece_count
+  claim @steps == old @steps + [Step { game: old @game, move }]
 
   next = @game.after(move)
   @steps.push(Step { game: replace(edit @game, next), move })
@@ -42,13 +49,14 @@ pub fn History.play(edit self, move: Move) {
 // Takes back the move at this position, and all that followed it.
 pub fn History.take_back(edit self, at: Size) {
   proved require at < @steps.size
-  claim @seed == old @seed and @steps == (old @steps)[..at] and @game == (old @steps)[at].game
+  claim @seed == old @seed and @piece_count == old @piece_count
+  claim @steps == (old @steps)[..at] and @game == (old @steps)[at].game
 
   @game = @steps[at].game
   @steps.truncate(at)
 }
 
-// However two games were played, taken back or resumed, the same seed and moves make them the same.
+// However two games were played, taken back or resumed, the same start and moves make them equal.
 pub proof fn moves_decide_game(a: History, b: History) {
   require have_same_moves(a, b)
   claim a.game == b.game
@@ -58,6 +66,7 @@ pub proof fn moves_decide_game(a: History, b: History) {
 
 pub spec fn have_same_moves(a: History, b: History) -> Bool {
   a.seed == b.seed
+    and a.piece_count == b.piece_count
     and a.steps.size == b.steps.size
     and every at in 0..a.steps.size { a.steps[at].move == b.steps[at].move }
 }

@@ -11,6 +11,11 @@ pub table Piece | pull: i8 | copies: Size | label: Str {
   strong_brick  | 3        | 7            | "+3"
 }
 
+pub const set_size = 29
+
+// How many of the set's pieces a game is played with.
+pub type PieceCount = Int where 3 <= it <= set_size
+
 pub fn Piece.is_brick(self) -> Bool {
   claim result == (self is :weak_brick | :middle_brick | :strong_brick)
 

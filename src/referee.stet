@@ -3,7 +3,7 @@ must not panic
 
 import random
 import ./breakaway { is_settled }
-import ./pieces { Mason, Piece }
+import ./pieces { Mason, Piece, PieceCount, set_size }
 import ./places { Place, place_count }
 import ./progress
 import ./rules
@@ -45,16 +45,17 @@ pub type Game {
   pub readonly sky: List<Piece>,     // These are gone for good.
   pub readonly mover: Mason,
   pub readonly phase: Phase,
+  left_out: List<Piece>,  // These take no part in a short game.
 }
   // No group that is free to rise has more lift than weight.
   claim is_settled(@wall)
-  // Every piece of the set is in the supply, the wall, a hand or the sky.
+  // Every piece that isn't left out is in the supply, the wall, a hand or the sky.
   claim every piece: Piece {
     count_unlaid(@supply, @hands, piece)
         + count_in(@wall.cells, piece)
         + @rising.count(block => block.piece == piece)
         + @sky.count_of(piece)
-      == piece.copies
+      == piece.copies - @left_out.count_of(piece)
   }
   // Only the latest section is within reach.
   claim if @phase is :laying { @rising.is_empty() }
@@ -69,13 +70,18 @@ fn whole_set() -> List<Piece> {
   Piece.all.flat_map(piece => List.filled(piece.copies, piece))
 }
 
-pub fn Game.new(edit rng: random.Rng) -> Game {
-  // Ash goes first, with the whole set in the supply.
+pub fn Game.new(edit rng: random.Rng, piece_count: PieceCount = set_size) -> Game {
+  // Ash goes first, with all of the game's pieces in the supply.
   claim result.mover is :ash and result.phase is :laying
-  claim every piece: Piece { result.supply.count_of(piece) == piece.copies }
+  claim every piece: Piece {
+    result.supply.count_of(piece) == piece.copies - result.left_out.count_of(piece)
+  }
+
+  claim result.supply.size == piece_count and result.left_out.size == 29 - piece_count
 
   var supply = whole_set()
   rng.shuffle(edit supply)
+  left_out = supply.split_off(piece_count)
   Game {
     supply,
     wall: Wall.new(),
@@ -84,6 +90,7 @@ pub fn Game.new(edit rng: random.Rng) -> Game {
     sky: [],
     mover: :ash,
     phase: :laying,
+    left_out,
   }
 }
 
@@ -230,7 +237,7 @@ fn Game.lay(edit self, lay: Lay) {
   // Every piece is accounted for before the tear, when nothing is rising.
   prove every piece: Piece {
     count_unlaid(@supply, @hands, piece) + count_in(@wall.cells, piece) + @sky.count_of(piece)
-      == piece.copies
+      == piece.copies - @left_out.count_of(piece)
   } by {
     prove @rising.count(block => block.piece == piece) == 0
   }

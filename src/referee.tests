@@ -122,6 +122,28 @@ test "equal scores are a draw, whoever has more pieces" {
 
 test "the wall has room for the whole set" { expect whole_set().size <= place_count }
 
+test "a full game has the whole set" { expect whole_set().size == set_size }
+
+test "a short game has the first pieces of the full supply, and never any others" (
+  seed: Int,
+  piece_count: PieceCount,
+) {
+  var rng = random.new(seed), full_rng = random.new(seed)
+  var game = Game.new(edit rng, piece_count)
+  full = Game.new(edit full_rng)
+  dealt = full.supply[..piece_count]
+  expect game.supply == dealt
+
+  while rng.choice(game.legal_moves()) is some(move) {
+    game = game.after(move)
+    laid = (game.wall.blocks() + game.rising).map(block => block.piece)
+    found = game.supply + laid + game.hand(:ash).pieces + game.hand(:ivy).pieces + game.sky
+    expect found.sorted_by(piece => piece.pull) == dealt.sorted_by(piece => piece.pull)
+  }
+
+  expect game.is_over()
+}
+
 fn count_allowed_moves(game: Game) -> Int {
   var count = if game.refusal(:let_go) is none { 1 } else { 0 }
   for piece in Piece.all {
