@@ -37,6 +37,8 @@ pub fn History.new(seed: Int, piece_count: PieceCount = set_size) -> History {
   History { seed, piece_count, steps: [], game: start(seed, piece_count) }
 }
 
+pub fn History.is_short(self) -> Bool { @piece_count < set_size }
+
 pub fn History.play(edit self, move: Move) {
   proved require @game.refusal(move) is none
   claim @seed == old @seed and @piece_count == old @piece_count

@@ -12,9 +12,10 @@ pub table Piece | pull: i8 | copies: Size | label: Str {
 }
 
 pub const set_size = 29
+pub const fewest_pieces = 3
 
 // How many of the set's pieces a game is played with.
-pub type PieceCount = Int where 3 <= it <= set_size
+pub type PieceCount = Int where fewest_pieces <= it <= set_size
 
 pub fn Piece.is_brick(self) -> Bool {
   claim result == (self is :weak_brick | :middle_brick | :strong_brick)

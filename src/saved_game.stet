@@ -1,7 +1,7 @@
 // A game as plain text: a heading of four lines, and then a line for each move that stands.
 import ./commands
 import ./history { History }
-import ./pieces { Mason }
+import ./pieces { Mason, PieceCount, fewest_pieces, set_size }
 import ./players { Player }
 import ./referee { Move }
 import ./report
@@ -12,7 +12,8 @@ const heading_size = 4
 pub data BadLine { number: Int, reason: Text }
 
 pub fn encode(history: History, players: [Player; 2]) -> Text {
-  var text = "{first_line}\nseed {history.seed}\n"
+  length = if history.is_short() { " pieces {history.piece_count}" } else { "" }
+  var text = "{first_line}\nseed {history.seed}{length}\n"
   for mason in Mason.all { text.add("{mason.name} {players[Int(mason)].name}\n") }
   for step in history.steps { text.add("{commands.spell(step.move)}\n") }
   text
@@ -29,11 +30,10 @@ pub fn decode(text: Str) -> (History, [Player; 2]) {
     fail lines[0].rejection("A saved game begins with \"{first_line}\".")
   }
 
-  seed = value_of("seed", lines[1])?.to_int()
-    else fail lines[1].rejection("Expected a seed, such as \"seed 20\".")
+  (seed, piece_count) = read_supply(lines[1])
   players = [read_player(:ash, lines[2]), read_player(:ivy, lines[3])]
 
-  var history = History.new(seed)
+  var history = History.new(seed, piece_count)
   for line in lines[heading_size..] {
     move = read_move(line)
     if history.game.refusal(move) is some(reason) { fail line.rejection(report.refusal(reason)) }
@@ -55,12 +55,31 @@ fn numbered_lines(text: Str) -> List<Line> {
   lines
 }
 
-// Reads a line such as "seed 20".
+// Reads a line such as "ash human".
 fn value_of(key: Str, line: Line) -> Text? {
   lowered = line.text.lower_ascii()
   [name, value] = lowered.words().list() else return none
   if name == key { value } else { none }
 }
+
+// Reads a line such as "seed 20", or "seed 20 pieces 6" for a short game.
+fn read_supply(line: Line) -> (Int, PieceCount) {
+  no_seed = line.rejection("Expected a seed, such as \"seed 20\".")
+  lowered = line.text.lower_ascii()
+  words = lowered.words().list()
+  ["seed", digits, ..] = words else fail no_seed
+  seed = digits.to_int() else fail no_seed
+  piece_count = match words[2..] {
+    [] => set_size
+    ["pieces", number] => parse_piece_count(number)
+      else fail line.rejection("Expected from {fewest_pieces} to {set_size} pieces.")
+    else => fail no_seed
+  }
+
+  (seed, piece_count)
+}
+
+fn parse_piece_count(word: Str) -> PieceCount? { PieceCount.of(try word.to_int()) }
 
 fn read_player(mason: Mason, line: Line) -> Player {
   if value_of(mason.name, line) is some(name) and Player.from_name(name) is some(player) {

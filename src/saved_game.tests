@@ -3,8 +3,12 @@ import ./pieces { Piece }
 import ./places
 import ./referee { Lay, Source }
 
-test "whatever is saved reads back as the same game" (seed: Int, players: [Player; 2]) {
-  var rng = random.new(seed), history = History.new(seed)
+test "whatever is saved reads back as the same game" (
+  seed: Int,
+  piece_count: PieceCount,
+  players: [Player; 2],
+) {
+  var rng = random.new(seed), history = History.new(seed, each(piece_count, set_size))
   stop = rng.below(60)
   while history.steps.size < stop and rng.choice(history.game.legal_moves()) is some(move) {
     history.play(move)
@@ -35,6 +39,18 @@ test "an edited file may have blank lines, Windows line ends, capitals and extra
   expect encode(history, players) == "{heading}-3 a1\n+3 c1 a1\n"
 }
 
+test "the seed's line gives the number of pieces, unless the game is a full one" {
+  (given, supply_size, saved) = each(
+    ("seed 20", 29, "seed 20"),
+    ("seed 20 pieces 29", 29, "seed 20"),
+    ("seed 20 pieces 28", 28, "seed 20 pieces 28"),
+    ("Seed -5  PIECES 3 ", 3, "seed -5 pieces 3"),
+  )
+  (history, players) = decode(heading.replace("seed 20", given))
+  expect history.game.supply.size == supply_size
+  expect encode(history, players) == heading.replace("seed 20", saved)
+}
+
 test "a bad heading is rejected at its first bad line" {
   (text, number, reason) = each(
     ("", 1, "A saved game begins"),
@@ -42,6 +58,11 @@ test "a bad heading is rejected at its first bad line" {
     ("bricks 1\n", 2, "Expected a seed"),
     ("bricks 1\nseed 20 21\n", 2, "Expected a seed"),
     ("bricks 1\nseed 9223372036854775808\n", 2, "Expected a seed"),
+    ("bricks 1\nseed 20 pieces\n", 2, "Expected a seed"),
+    ("bricks 1\nseed 20 pieces 6 7\n", 2, "Expected a seed"),
+    ("bricks 1\nseed 20 pieces 2\n", 2, "Expected from 3 to 29 pieces."),
+    ("bricks 1\nseed 20 pieces 30\n", 2, "Expected from 3 to 29 pieces."),
+    ("bricks 1\nseed 20 pieces few\n", 2, "Expected from 3 to 29 pieces."),
     ("bricks 1\nseed 20\nivy human\nash human\n", 3, "Expected \"ash\""),
     ("bricks 1\nseed 20\nash human\nivy wizard\n", 4, "Expected \"ivy\""),
     ("bricks 1\nseed 20\nash human\n\n-3 a1\n", 5, "Expected \"ivy\""),
