@@ -3,7 +3,9 @@ import cli
 import io
 import system
 import ./history { History }
+import ./pieces { PieceCount, fewest_pieces, set_size }
 import ./players { Player }
+import ./report
 import ./saved_game
 import ./session
 import ./storage
@@ -14,17 +16,21 @@ claim before io.save(_, _, durable) { durable }
 
 // A building duel with buoyant bricks and heavy stones.
 data Options {
-  ash: Player?,       // who plays Ash, and goes first: human in a new game, unless given
-  ivy: Player?,       // who plays Ivy: journeyman in a new game, unless given
-  seed: Int?,         // repeat the game that had this seed
-  resume: cli.File?,  // go on with a saved game, and its players
-  record: cli.File?,  // save the game after every move, in a new file or the resumed one
-} where seed is none or resume is none, "--seed can't be used with --resume"
+  ash: Player?,         // who plays Ash, and goes first: human in a new game, unless given
+  ivy: Player?,         // who plays Ivy: journeyman in a new game, unless given
+  seed: Int?,           // repeat the game that had this seed
+  pieces: PieceCount?,  // play a quick game, with just the first N pieces of the supply
+  resume: cli.File?,    // go on with a saved game, and its players
+  record: cli.File?,    // save the game after every move, in a new file or the resumed one
+}
+  where seed is none or resume is none, "--seed can't be used with --resume",
+    pieces is none or resume is none, "--pieces can't be used with --resume"
 
 Options is cli.Cli {
   ash as "--ash",
   ivy as "--ivy",
   seed as "--seed N",
+  pieces as "--pieces N",
   resume as "--resume FILE",
   record as "--record FILE"
 }
@@ -34,9 +40,19 @@ const default_players: [Player; 2] = [:human, :journeyman]
 // A fresh seed is kept short, so that it's easy to type again.
 const fresh_seeds = 1_000_000
 
+// std/cli leaves the range out of its message if the number is too large for an Int.
+fn report_usage(error: cli.Error) -> u8 {
+  if error.reason is :invalid and error.name == "--pieces" {
+    return cli.report(cli.invalid("bricks", "--pieces must be {fewest_pieces} to {set_size}"))
+  }
+
+  cli.report(error)
+}
+
 fn main() -> u8 {
-  options = cli.read<Options>("bricks") catch e { return cli.report(e) }
-  var history = History.new(options.seed else Random.below(fresh_seeds)), players = default_players
+  options = cli.read<Options>("bricks") catch e { return report_usage(e) }
+  seed = options.seed else Random.below(fresh_seeds)
+  var history = History.new(seed, options.pieces else set_size), players = default_players
   if options.resume is some(file) {
     (history, players) = saved_game.decode(io.read(file.path()).utf8_lossy()) catch e {
       return match e {
@@ -61,6 +77,6 @@ fn main() -> u8 {
 
   session.run(history, players, record) catch e { return io.report(1, "bricks: {e}") }
 
-  Console.print("For the same supply again, use --seed {history.seed}.")
+  Console.print(report.closing_line(history))
   0
 }

@@ -1,6 +1,6 @@
 // All that the players are told about a game.
 import ./commands
-import ./history { Step }
+import ./history { History, Step }
 import ./picture
 import ./pieces { Mason, Piece }
 import ./places
@@ -29,6 +29,16 @@ pub const rules = """
     save game.txt    keep the game, to go on later with --resume game.txt
     hint, help, quit
   """
+
+pub fn seed_line(history: History) -> Text {
+  length = if history.is_short() { ", with {history.piece_count} pieces" } else { "" }
+  "Seed {history.seed}{length}."
+}
+
+pub fn closing_line(history: History) -> Text {
+  length = if history.is_short() { " --pieces {history.piece_count}" } else { "" }
+  "For the same supply again, use --seed {history.seed}{length}."
+}
 
 const pieces_per_line = 20
 

@@ -15,7 +15,8 @@ type Action = play(Move) | take_back(at: Size) | quit
 // The players are Ash's and then Ivy's.
 pub fn run(take history: History, players: [Player; 2], record: Path?) {
   var input = io.stdin()
-  Console.print("{report.rules}\n\nSeed {history.seed}.\n\n{report.position(history.game)}\n")
+  Console.print("{report.rules}\n\n{report.seed_line(history)}\n")
+  Console.print("{report.position(history.game)}\n")
   while not history.game.is_over() {
     mason = history.game.mover
     player = players[Int(mason)]
