@@ -579,3 +579,39 @@ test "a fresh short game's closing line repeats it" with scenarios {
     expect run_command("--ash apprentice {options}").stdout == fresh
   })
 }
+
+const short_heading = "bricks 1\nseed 20 pieces 6\nash human\nivy human\n"
+
+test "a short game stays short when it's saved, resumed and taken back" with scenarios {
+  with_program(() => {
+    _ = transcript("save g.txt\n{to_second_catch}save g.txt\n", "--pieces 6")
+    expect read_file("g.txt") == "{short_heading}{to_second_catch}"
+
+    output = resumed(rest_of_six)
+    expect output.contains("\nSeed 20, with 6 pieces.\n")
+    expect output.ends_with(
+      "Ivy wins, 3 to 2.\nFor the same supply again, use --seed 20 --pieces 6.\n"
+    )
+    expect resumed("undo\nundo\nundo\nsave g.txt\n")
+      .contains("Sky    0 pieces\nOffer  +3 +3 -3\nThen   -2 -4 +2\n\n")
+    expect read_file("g.txt") == short_heading
+  })
+}
+
+test "a short game's record plays out the same from wherever it's cut, and no further"
+    with scenarios {
+  with_program(() => {
+    expect run_command("--seed 7 --ash apprentice --pieces 8 --record g.txt").exit_code == 0
+    whole = read_file("g.txt") else panic("nothing was recorded")
+    lines = whole.lines()
+    for cut in 4..=lines.size {
+      write_file("g.txt", lines[..cut].join("\n"))
+      _ = resumed("", "--record g.txt")
+      expect read_file("g.txt") == whole
+    }
+
+    write_file("g.txt", "{whole}-2 a1\n")
+    expect run_command("--resume g.txt").stderr
+      == "bricks: g.txt, line {lines.size + 1}: The game is over.\n"
+  })
+}

@@ -68,3 +68,12 @@ printf 'bricks 1\nseed 20\nash human\nivy human\n-3 a1\n' | cmp - 'My Game.txt'
 { head -n 10 whole; yes '' | head -n 1000000; sed -n 11,20p whole; } > cut
 "$PROGRAM" --resume cut --record cut < /dev/null > game
 cmp whole cut
+
+# Masters finish a game of each length, and its record resumes at the same ending.
+for pieces in $(seq 3 29); do
+  "$PROGRAM" --seed 20 --pieces "$pieces" --ash master --ivy master --record "short$pieces" \
+    < /dev/null > game
+  check_game
+  tail -n 7 game > ending
+  "$PROGRAM" --resume "short$pieces" < /dev/null | tail -n 7 | cmp - ending
+done
