@@ -2,7 +2,7 @@
 must not panic
 
 import random
-import ./pieces { PieceCount, set_size }
+import ./pieces { Piece, PieceCount, set_size }
 import ./referee { Game, Move }
 
 // A move, and the game that it was made in.
@@ -29,6 +29,13 @@ spec fn game_at(steps: [Step], latest: Game, count: Int) -> Game {
 fn start(seed: Int, piece_count: PieceCount) -> Game {
   var rng = random.new(seed)
   Game.new(edit rng, piece_count)
+}
+
+// A short game has exactly the first pieces of its seed's full supply, and a full one the whole
+// set.
+pub proof fn supply_is_start_of_full(seed: Int, piece_count: PieceCount) {
+  claim start(seed, piece_count).supply == start(seed, 29).supply[..piece_count]
+  claim every piece: Piece { start(seed, 29).supply.count_of(piece) == piece.copies }
 }
 
 pub fn History.new(seed: Int, piece_count: PieceCount = set_size) -> History {

@@ -198,6 +198,9 @@ pub fn Game.after(self, move: Move) -> Game {
     }
   }
 
+  // No piece joins the game or drops out of it.
+  claim result.left_out == @left_out
+
   // Every game ends.
   claim 0 <= moves_left(result) < moves_left(self)
 
