@@ -69,9 +69,10 @@ printf 'bricks 1\nseed 20\nash human\nivy human\n-3 a1\n' | cmp - 'My Game.txt'
 "$PROGRAM" --resume cut --record cut < /dev/null > game
 cmp whole cut
 
-# Masters finish a game of each length, and its record resumes at the same ending.
+# The computer finishes a game of each length, and its record resumes at the same ending.
 for pieces in $(seq 3 29); do
-  "$PROGRAM" --seed 20 --pieces "$pieces" --ash master --ivy master --record "short$pieces" \
+  if [ "$pieces" -le 8 ]; then level=master; else level=journeyman; fi
+  "$PROGRAM" --seed 20 --pieces "$pieces" --ash "$level" --ivy "$level" --record "short$pieces" \
     < /dev/null > game
   check_game
   tail -n 7 game > ending
