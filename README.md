@@ -21,6 +21,7 @@ bricks that pull upward. One added brick can tear a whole section into the sky:
     tmp/main                           # you are Ash, against a journeyman
     tmp/main --ivy master              # or apprentice, for an easier game
     tmp/main --ash master              # watch the computer play itself
+    tmp/main --pieces 8                # a quick game, with from 3 to 29 pieces
     tmp/main --record game.txt         # save after every move, in a new file
     tmp/main --resume game.txt         # go on with a saved game
     tmp/main --ivy human --seed 20     # two people, and a supply that repeats
@@ -52,6 +53,12 @@ In that last game, type `-3 a1`, `+3 c1 a1` and `+3 b2 a1` to see a breakaway.
   wall: 1 on the ground, and up to 7. The higher score wins.
 - **If the ground is bare,** and the mover has no stone to lay, the game is a draw.
 
+## A quick game
+
+`--pieces N` plays with just the first N pieces of the seed's supply, on the same wall and by the
+same rules. The others take no part, so if there's no stone among the N, it's a draw at once. N is
+from 3 to 29, and 29 is the full game.
+
 ## Keeping a game
 
 `save FILE` writes a heading, and then each move that stands. It only replaces a file whose first
@@ -63,24 +70,29 @@ line is `bricks 1`.
     ivy journeyman
     -3 a1
 
+A quick game's second line also has its number of pieces, as in `seed 20 pieces 6`.
+
 `--record FILE` writes the same at the start, and after every move and undo. It refuses a file that
 exists, unless that's the one being resumed: `--resume game.txt --record game.txt`.
 
 `--resume FILE` goes on from where the file stops, and doesn't change it. `--ash` and `--ivy` can
-change the seats, but `--seed` is refused. You may edit the file, and write any allowed move as you
-would type it. If a line is wrong, you're told its number and why, and nothing is played.
+change the seats, but `--seed` and `--pieces` are refused. You may edit the file, and write any
+allowed move as you would type it. If a line is wrong, you're told its number and why, and nothing
+is played.
 
 ## What's proved
 
 src/rules.stet states the rules of play apart from the referee's code. The claims about a move are
 on `Game.after`, which makes every real move and every forecast.
 
-- A game starts with the whole set in the supply, and Ash to lay.
+- A full game starts with the whole set in the supply, and a game of N pieces with exactly the first
+  N of that supply, in the same order. Ash is to lay. All of the following hold for any N.
 - After every move, no group that is free to rise has more lift than weight.
 - A section only escapes if its lift beats its weight. It takes all that rests on it or is mortared
   to it, and nothing that it could leave at no loss of lift. No piece is left over a gap.
 - The rising section has just the pieces that left the wall, each with its owner, place and mortar.
-- Every piece is in the supply, the wall, a hand or the sky: the count of each kind never changes.
+- Every piece that a game starts with is in the supply, the wall, a hand or the sky, and no other
+  ever is: the count of each kind never changes.
 - The referee allows every move that the rules above and in NOTES.md do, and no other. Every move
   that's made, by a person or the computer, is one of those.
 - A piece that's laid leaves the pile that the move names, and the other piles stay as they were.
@@ -98,10 +110,11 @@ on `Game.after`, which makes every real move and every forecast.
   points at once. src/full_search.stet says what that means.
 - The referee never panics. The computer's search ends, and doesn't panic if the stack holds out.
 - After any move, undo or resume, the game is just what the moves that stand make from the seed's
-  start, and the referee allows each of them. That a resume finds the file's moves is only tested.
+  start, and the referee allows each of them. That a resume finds the file's number of pieces and
+  its moves is only tested.
 - An undo picks the latest lay by a mason whom a person now plays. Taking a move back leaves just
   the moves before it.
-- The same seed, moves and strength draw the same reply from the computer.
+- The same seed, number of pieces, moves and strength draw the same reply from the computer.
 - Files are only written by Stet's `io.save` and `io.save_new`. Those are trusted to leave the
   earlier file whole if they fail or are interrupted.
 - `save` only replaces a file that has just passed its check for a saved game. The check itself is
@@ -119,8 +132,11 @@ reports them. They don't rule out a panic while a game is read or printed, or a 
   referee's state.
 - Reading commands and options, the reason that's given for a refusal, and that a seed repeats a
   game while fresh games differ.
+- That `--pieces` gives the game its number, and that `--pieces 29` prints and records just what
+  leaving it out does.
 - That whatever is saved resumes as the same game. Every possible move is read back from its line,
-  random games are read back whole, and one recorded game is resumed from each of its moves.
+  random games of any length are read back whole, and a full and a quick game are each resumed from
+  every move of their records.
 - Which files `--resume` and `--record` refuse, and that a record follows each move and undo. A
   record is also put through a full disk, kills and power cuts, and two games that race to begin it.
 - The proofs share the program's table of pieces, and its numbering of courses and columns.
