@@ -82,14 +82,15 @@ is played.
 
 ## What's proved
 
-src/rules.stet states the rules of play apart from the referee's code. The claims about a move are
-on `Game.after`, which makes every real move and every forecast.
+The referee is the code that allows and makes each move, both in play and in the computer's
+forecasts. src/rules.stet states the rules that it's proved to follow, in a game of any length.
 
 - A full game starts with the whole set in the supply, and a game of N pieces with exactly the first
-  N of that supply, in the same order. Ash is to lay. All of the following hold for any N.
+  N of that supply, in the same order. Ash goes first.
 - After every move, no group that is free to rise has more lift than weight.
 - A section only escapes if its lift beats its weight. It takes all that rests on it or is mortared
-  to it, and nothing that it could leave at no loss of lift. No piece is left over a gap.
+  to it, so no piece is left over a gap. If several groups could rise, the one with the most lift to
+  spare goes, without any part that only balances and could stay behind.
 - The rising section has just the pieces that left the wall, each with its owner, place and mortar.
 - Every piece that a game starts with is in the supply, the wall, a hand or the sky, and no other
   ever is: the count of each kind never changes.
@@ -105,23 +106,25 @@ on `Game.after`, which makes every real move and every forecast.
 - The game is over just when the supply is used up, or the ground is bare and the mover has no stone
   that they may lay. Any catches come first. Until then there's a move to make, and a game can't go
   on for endless moves.
-- However many turns the computer is told to look ahead, no allowed move makes sure of a larger lead
-  by then than the one that it picks. Of those that do as well, none launches more of its rival's
-  points at once. src/full_search.stet says what that means.
+- The computer picks a move that leaves it furthest ahead against the best replies, as far as it
+  looks. Of equally good moves, it picks one that launches the most of its rival's points at once.
+  src/full_search.stet defines this.
 - The referee never panics. The computer's search ends, and doesn't panic if the stack holds out.
-- After any move, undo or resume, the game is just what the moves that stand make from the seed's
-  start, and the referee allows each of them. That a resume finds the file's number of pieces and
-  its moves is only tested.
+- After any move, undo or resume, the game is just what you'd get by playing the moves that stand
+  from the start, and each of them is allowed. That a resume gets the seed, the number of pieces, the
+  players and the moves that were saved is only tested.
 - An undo picks the latest lay by a mason whom a person now plays. Taking a move back leaves just
   the moves before it.
 - The same seed, number of pieces, moves and strength draw the same reply from the computer.
 - Files are only written by Stet's `io.save` and `io.save_new`. Those are trusted to leave the
   earlier file whole if they fail or are interrupted.
-- `save` only replaces a file that has just passed its check for a saved game. The check itself is
-  only tested.
+- `save` checks a file before it replaces it. That the check only passes a first line of `bricks 1`
+  is only tested, and another game's file passes too. Once play has begun, `--record` makes no
+  check: each move replaces whatever its file then holds.
 
-The proofs stop at the referee's and the computer's answers, and say nothing of the text that
-reports them. They don't rule out a panic while a game is read or printed, or a slow search.
+It's only tested that the move that's made is the one that you typed or the computer picked, that
+`undo` goes back to the lay that it picked, and that what's printed is what happened. The proofs
+don't rule out a panic while a game is read or printed, or a slow search.
 
 ## What's only tested
 
