@@ -2,7 +2,7 @@
 import random
 import server/scenarios {
   HostProcess, becomes_true, check_all_or_nothing, check_concurrent, main_host, read_file,
-  run_command, start_command, write_file,
+  remove_file, run_command, start_command, write_file,
 }
 import ./commands
 import ./computer
@@ -465,6 +465,53 @@ test "a record follows each move and undo, and catches up after a failure" with 
     game.signal(:int)
     expect game.wait_for_exit(1s) is not none
     expect read_file("g.txt") == "{heading}-3 a1\n" and game.stderr().lines().size == 1
+  })
+}
+
+// Types a line, and returns what the game then adds to standard error.
+fn warning_after(game: HostProcess, line: Str) -> Text {
+  (printed, warned) = (game.stdout().size, game.stderr().size)
+  game.type_text("{line}\n")
+  expect becomes_true(1s, () => game.stdout().size > printed)
+  game.stderr()[warned..]
+}
+
+// Returns once the game is waiting for its first line.
+fn start_game(arguments: Str) -> HostProcess {
+  game = start_command(arguments)
+  expect becomes_true(1s, () => game.stdout().ends_with(":\n"))
+  game
+}
+
+const changed_warning = "bricks: \"g\" has changed, so the move wasn't recorded.\n"
+
+test "a record leaves notes in its file alone, and catches up once they're gone" with scenarios {
+  with_program(() => {
+    game = start_game("--seed 20 --ivy human --record g")
+    write_file("g", "my notes")
+    warning = warning_after(game, "-3 a1")
+    expect read_file("g") == "my notes"
+    expect warning == changed_warning and game.stdout().contains("Ash lays a -3 stone at a1.")
+
+    remove_file("g")
+    expect warning_after(game, "+3 c1 a1") == ""
+    expect read_file("g") == "{heading}-3 a1\n+3 c1 a1\n"
+    game.type_text("quit\n")
+    expect game.wait_for_exit(1s) == 0
+  })
+}
+
+test "of two games that record in one file, the first to move keeps it" with scenarios {
+  with_program(() => {
+    write_file("g", "{heading}-3 a1\n")
+    first = start_game("--resume g --record g")
+    second = start_game("--resume g --record g")
+    expect warning_after(first, "+3 c1 a1") == ""
+    warning = warning_after(second, "-2 c1")
+    expect read_file("g") == "{heading}-3 a1\n+3 c1 a1\n"
+    expect warning == changed_warning
+    expect warning_after(first, "-2 e1") == ""
+    expect read_file("g") == "{heading}-3 a1\n+3 c1 a1\n-2 e1\n"
   })
 }
 
