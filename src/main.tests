@@ -515,6 +515,79 @@ test "of two games that record in one file, the first to move keeps it" with sce
   })
 }
 
+// What someone else can do to a record's file.
+type Meddling = write_notes | empty_it | add_move | drop_line_end | change_seed | remove | restore
+
+// Returns what the file then holds. `ours` is what the game last wrote there.
+table meddled(meddling: Meddling, ours: Str) -> Text? {
+  :write_notes   | _ => "my notes"
+  :empty_it      | _ => ""
+  :add_move      | _ => "{ours}-2 i1\n"
+  :drop_line_end | _ => ours.trim_end()
+  :change_seed   | _ => ours.replace("seed 20", "seed 21")
+  :remove        | _ => none
+  :restore       | _ => ours
+}
+
+type Happening = move | undo | save_there | save_elsewhere | meddle(Meddling)
+type Happenings = List<Happening> where it.size <= 12
+
+// A game that's recorded in g, and what the rules say of that file.
+type RecordModel { history: History, file: Text?, ours: Text }
+
+fn RecordModel.text(self) -> Text { saved_game.encode(@history, [:human, :human]) }
+
+fn RecordModel.write(edit self) {
+  @ours = @text()
+  @file = @ours
+}
+
+// Types the line that led to the model's latest game.
+fn RecordModel.record(edit self, game: HostProcess, line: Str) {
+  may_write = @file is none or @file == @ours
+  if may_write { @write() }
+  warning = warning_after(game, line)
+  expect read_file("g") == @file
+  expect warning == if may_write { "" } else { changed_warning }
+}
+
+fn RecordModel.follow(edit self, game: HostProcess, happening: Happening) {
+  match happening {
+    :move => {
+      move = @history.game.legal_moves()[0]
+      expect @history.game.refusal(move) is none
+      @history.play(move)
+      @record(game, commands.spell(move))
+    }
+    :undo => if @history.steps.find_last_where(step => step.move is :lay(_)) is some(at) {
+      @history.take_back(at)
+      @record(game, "undo")
+    }
+    :save_there => {
+      saves = game.stdout().count("Saved the game")
+      expect warning_after(game, "save ./g") == ""
+      if game.stdout().count("Saved the game") > saves { @write() }
+    }
+    :save_elsewhere => expect warning_after(game, "save h") == ""
+    :meddle(meddling) => {
+      @file = meddled(meddling, @ours)
+      if @file is some(text) { write_file("g", text) } else { remove_file("g") }
+    }
+  }
+
+  expect read_file("g") == @file
+}
+
+test "a record writes just when its file is missing, or as this game left it" (
+  happenings: Happenings,
+) with scenarios {
+  with_program(() => {
+    game = start_game("--seed 20 --ivy human --record g")
+    var model = RecordModel { history: History.new(20), file: heading, ours: heading }
+    for happening in happenings { model.follow(game, happening) }
+  })
+}
+
 test "a kill, a power cut or a failing disk leaves a record whole" with scenarios {
   with_program(() => {
     write_file("g.txt", "\n{heading}{to_second_catch}")
