@@ -50,5 +50,7 @@
 - A file with no number of pieces, or with `pieces 29`, is a full game, and is saved with none.
 - A file's four heading lines come in their order. As in a move, capitals and extra spaces are fine.
   If the file ends before its heading does, the bad line is the one after its last.
-- A move or an undo is recorded before it's announced, over whatever the file then holds. A failure
-  to record goes to standard error, and doesn't change the exit code once play has begun.
+- A move or an undo is recorded before it's announced. A failure to record goes to standard error,
+  and doesn't change the exit code once play has begun.
+- A `save` to the record's file counts as this run's own write, by any name for that file. So does a
+  write that's reported as failed, if it's found to have replaced the file.

@@ -75,6 +75,11 @@ A quick game's second line also has its number of pieces, as in `seed 20 pieces 
 `--record FILE` writes the same at the start, and after every move and undo. It refuses a file that
 exists, unless that's the one being resumed: `--resume game.txt --record game.txt`.
 
+Once play has begun, a record only writes if its file is missing, or holds exactly what this run
+last wrote there, by recording or by `save`. Otherwise it leaves the file alone and warns you. Play
+goes on, and each later move or undo looks again. Two writes in the same instant aren't told apart,
+so one of them can be lost.
+
 `--resume FILE` goes on from where the file stops, and doesn't change it. `--ash` and `--ivy` can
 change the seats, but `--seed` and `--pieces` are refused. You may edit the file, and write any
 allowed move as you would type it. If a line is wrong, you're told its number and why, and nothing
@@ -119,8 +124,9 @@ forecasts. src/rules.stet states the rules that it's proved to follow, in a game
 - Files are only written by Stet's `io.save` and `io.save_new`. Those are trusted to leave the
   earlier file whole if they fail or are interrupted.
 - `save` checks a file before it replaces it. That the check only passes a first line of `bricks 1`
-  is only tested, and another game's file passes too. Once play has begun, `--record` makes no
-  check: each move replaces whatever its file then holds.
+  is only tested, and another game's file passes too.
+- Once play has begun, a record only writes after it has found its file missing, or holding just the
+  text that it remembers writing. That it remembers the right text is only tested.
 
 It's only tested that the move that's made is the one that you typed or the computer picked, that
 `undo` goes back to the lay that it picked, and that what's printed is what happened. The proofs

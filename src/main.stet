@@ -8,11 +8,14 @@ import ./players { Player }
 import ./report
 import ./saved_game
 import ./session
-import ./storage
+import ./storage { Record }
 
 // Files only change by these two calls, which write all of a file or leave it as it was.
 claim never uses files except [files.read, io.save, io.save_new]
 claim before io.save(_, _, durable) { durable }
+
+// Each of these says which files it may replace.
+claim never uses io.save except [storage.save, Record.start, Record.update]
 
 // A building duel with buoyant bricks and heavy stones.
 data Options {
@@ -64,10 +67,10 @@ fn main() -> u8 {
   }
 
   players = [options.ash else players[0], options.ivy else players[1]]
-  record = options.record?.path()
-  if record is some(path) {
-    storage.start_record(
-      path,
+  var record: Record? = none
+  if options.record is some(file) {
+    record = Record.start(
+      file.path(),
       saved_game.encode(history, players),
       options.resume?.path(),
     ) catch e {
@@ -75,7 +78,7 @@ fn main() -> u8 {
     }
   }
 
-  session.run(history, players, record) catch e { return io.report(1, "bricks: {e}") }
+  session.run(history, players, edit record) catch e { return io.report(1, "bricks: {e}") }
 
   Console.print(report.closing_line(history))
   0

@@ -483,7 +483,7 @@ fn start_game(arguments: Str) -> HostProcess {
   game
 }
 
-const changed_warning = "bricks: \"g\" has changed, so the move wasn't recorded.\n"
+const changed_warning = "bricks: g has changed, so the move wasn't recorded.\n"
 
 test "a record leaves notes in its file alone, and catches up once they're gone" with scenarios {
   with_program(() => {
@@ -585,6 +585,25 @@ test "a record writes just when its file is missing, or as this game left it" (
     game = start_game("--seed 20 --ivy human --record g")
     var model = RecordModel { history: History.new(20), file: heading, ours: heading }
     for happening in happenings { model.follow(game, happening) }
+  })
+}
+
+test "a write that fails at any step doesn't make a record take its file for changed"
+    with scenarios {
+  (line, steps) = (each("+3 c1 a1", "save g"), each(0..8))
+  with_program(() => {
+    game = start_game("--seed 20 --ivy human --record g")
+    main_host().edit_disk(disk => { disk.free_bytes = 0 })
+    expect warning_after(game, "-3 a1") != ""
+    main_host().edit_disk(disk => {
+      disk.free_bytes = 1_000_000
+      disk.failing_changes = [steps]
+    })
+
+    _ = warning_after(game, line)
+    main_host().edit_disk(disk => { disk.failing_changes = [] })
+    expect warning_after(game, "-2 e1") == ""
+    expect read_file("g")?.ends_with("a1\n-2 e1\n") == true
   })
 }
 

@@ -8,12 +8,12 @@ import ./players { Player }
 import ./referee { Game, Move }
 import ./report
 import ./saved_game
-import ./storage
+import ./storage { Record }
 
 type Action = play(Move) | take_back(at: Size) | quit
 
 // The players are Ash's and then Ivy's.
-pub fn run(take history: History, players: [Player; 2], record: Path?) {
+pub fn run(take history: History, players: [Player; 2], edit record: Record?) {
   var input = io.stdin()
   Console.print("{report.rules}\n\n{report.seed_line(history)}\n")
   Console.print("{report.position(history.game)}\n")
@@ -21,7 +21,7 @@ pub fn run(take history: History, players: [Player; 2], record: Path?) {
     mason = history.game.mover
     player = players[Int(mason)]
     action: Action = if player is :human {
-      ask(history, players, edit input)
+      ask(history, players, edit record, edit input)
     } else {
       :play(reply(history, player))
     }
@@ -43,11 +43,7 @@ pub fn run(take history: History, players: [Player; 2], record: Path?) {
     }
 
     // This comes first, so that Ctrl-C can't lose a move that the players have seen.
-    if record is some(path) {
-      storage.update_record(path, saved_game.encode(history, players)) catch e {
-        Log.line("bricks: can't record to {e}. The next move will try again.")
-      }
-    }
+    if edit record is some(kept) { record_move(edit kept, history, players) }
 
     Console.print(announcement)
     if history.game.phase is not :second_catch {
@@ -56,6 +52,16 @@ pub fn run(take history: History, players: [Player; 2], record: Path?) {
   }
 
   Console.print(report.ending(history.game))
+}
+
+fn record_move(edit record: Record, history: History, players: [Player; 2]) {
+  record.update(saved_game.encode(history, players)) catch e {
+    match e {
+      storage.ChangedFile(_) =>
+        Log.line("bricks: {record.path} has changed, so the move wasn't recorded.")
+      io.Error(error) => Log.line("bricks: can't record to {error}. The next move will try again.")
+    }
+  }
 }
 
 fn think(game: Game, player: Player, edit rng: random.Rng) -> Move {
@@ -95,8 +101,8 @@ spec fn is_lay_by_person(step: Step, players: [Player; 2]) -> Bool {
 }
 
 // Returns what to tell the player.
-fn save(name: Str, history: History, players: [Player; 2]) -> Text {
-  storage.save(name, saved_game.encode(history, players)) catch e {
+fn save(name: Str, history: History, players: [Player; 2], edit record: Record?) -> Text {
+  storage.save(name, saved_game.encode(history, players), edit record) catch e {
     return match e {
       storage.OtherFile(_) => "Won't replace {name}: it isn't a saved game whose first line is \"{saved_game.first_line}\"."
       io.Error(error) => "Can't save to {error}."
@@ -107,7 +113,12 @@ fn save(name: Str, history: History, players: [Player; 2]) -> Text {
 }
 
 // Asks until it gets an action that's allowed. The end of the input counts as quitting.
-fn ask(history: History, players: [Player; 2], edit input: io.Reader) -> Action {
+fn ask(
+  history: History,
+  players: [Player; 2],
+  edit record: Record?,
+  edit input: io.Reader,
+) -> Action {
   claim if succeeds and result is :play(move) { history.game.refusal(move) is none }
   claim if succeeds and result is :take_back(at) { lay_to_undo(history.steps, players) == at }
 
@@ -128,7 +139,7 @@ fn ask(history: History, players: [Player; 2], edit input: io.Reader) -> Action 
       :moves => Console.print(report.moves(history.steps))
       :undo if lay_to_undo(history.steps, players) is some(at) => return :take_back(at)
       :undo => Console.print("There's nothing to take back.")
-      :save(name) => Console.print(save(name, history, players))
+      :save(name) => Console.print(save(name, history, players, edit record))
       :hint => Console.print("A master would play: {commands.spell(hint(game))}")
       :help => Console.print("{report.rules}\n\n{report.position(game)}\n")
       :quit => return :quit

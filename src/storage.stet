@@ -4,20 +4,30 @@ import system
 import ./saved_game
 
 pub type OtherFile {}
+pub type ChangedFile {}
 
-// Writes a saved game to the file that a player named at the prompt.
-pub fn save(name: Str, text: Str) {
+// A file that follows the game. `written` is what this run last wrote there.
+pub type Record { pub readonly path: Path, pub readonly written: Text }
+
+// Writes a saved game to the file that a player named at the prompt, which may be the record's.
+pub fn save(name: Str, text: Str, edit record: Record?) {
   claim before io.save(replaced, _, _) { last is_saved_game(replaced) returned true }
 
   // The player is the one who runs the program, and may keep a game anywhere.
   path = system.any_path(name)
-  if not io.exists(path) { return io.save_new(path, text) }
-  if not is_saved_game(path) { fail OtherFile {} }
-  io.save(path, text)
+  is_new = not io.exists(path)
+  if not is_new and not is_saved_game(path) { fail OtherFile {} }
+
+  (if is_new { io.save_new(path, text) } else { io.save(path, text) }) catch e {
+    if edit record is some(kept) and kept.is_at(path) { kept.note_failed_write(text) }
+    fail e
+  }
+
+  if edit record is some(kept) and kept.is_at(path) { kept.written = text }
 }
 
 // Writes a record for the first time. Its file has to be new, or the one that was resumed.
-pub fn start_record(path: Path, text: Str, resumed: Path?) {
+pub fn Record.start(path: Path, text: Str, resumed: Path?) -> Record {
   claim if resumed is none { io.save never called }
 
   if resumed is some(source) and io.is_same_file(source, path) {
@@ -25,9 +35,45 @@ pub fn start_record(path: Path, text: Str, resumed: Path?) {
   } else {
     io.save_new(path, text)
   }
+
+  Record { path, written: text }
 }
 
-pub fn update_record(path: Path, text: Str) { io.save(path, text) }
+// Writes the record again, unless someone else has changed its file.
+pub fn Record.update(edit self, text: Str) {
+  claim before io.save(replaced, _, _) {
+    last io.stat(replaced) returned none or last holds(replaced, old @written) returned true
+  }
+
+  if io.stat(@path) is not none and not holds(@path, @written) { fail ChangedFile {} }
+  io.save(@path, text) catch e {
+    @note_failed_write(text)
+    fail e
+  }
+
+  @written = text
+}
+
+// If there's no telling, the record will take its file for changed, which harms nothing.
+fn Record.is_at(self, path: Path) -> Bool {
+  io.is_same_file(@path, path) catch _ { false }
+}
+
+// A write can fail after it has replaced the file, which mustn't then pass for someone else's.
+fn Record.note_failed_write(edit self, text: Str) {
+  has_landed = holds(@path, text) catch _ { false }
+  if has_landed { @written = text }
+}
+
+fn holds(path: Path, text: Str) -> Bool {
+  claim if succeeds and result {
+    any io.read(from, _) returned contents { from == path and contents == text.bytes }
+  }
+
+  // This keeps a pipe or a huge file from being read.
+  stat = io.stat(path) else return false
+  stat.kind is :file and stat.size == text.size and io.read(path) == text.bytes
+}
 
 // This leaves room for a byte-order mark and a Windows line end.
 const max_first_line_bytes = "\u{feff}{saved_game.first_line}\r\n".size
