@@ -298,6 +298,31 @@ test "save leaves any other file as it was" with scenarios {
   })
 }
 
+test "save leaves another game, or a list that begins like one, as it was" with scenarios {
+  (options, earlier, seed_line) = each(
+    ("--seed 7", "{heading}-3 a1\n", "seed 7"),
+    ("--seed 20 --pieces 6", "{heading}-3 a1\n", "seed 20 pieces 6"),
+    ("--seed 20", "bricks 1\nbuy milk\n", "seed 20"),
+  )
+  with_program(() => {
+    write_file("g", earlier)
+    output = run_command("{options} --ivy human", input: "save g\n").stdout
+    expect read_file("g") == earlier
+    expect output.contains(
+      "):\nWon't replace g: it doesn't have this game's line \"{seed_line}\". Try another name.\nAsh, lay"
+    )
+  })
+}
+
+test "save replaces this game's file, whatever its seats and moves" with scenarios {
+  earlier = "{heading}-3 a1\n".replace("seed 20", each("seed 20", "SEED 20 pieces 29"))
+  with_program(() => {
+    write_file("g", earlier)
+    _ = run_command("--seed 20 --ivy master", input: "save g\n")
+    expect read_file("g") == "bricks 1\nseed 20\nash human\nivy master\n"
+  })
+}
+
 test "a save to a full disk says so, and leaves the earlier file" with scenarios {
   with_program(() => {
     write_file("g.txt", heading)
