@@ -323,6 +323,41 @@ test "save replaces this game's file, whatever its seats and moves" with scenari
   })
 }
 
+// The games are few, so that a file is often this game's, or nearly.
+table Supply  | seed: Int | piece_count: Int {
+  full        | 20        | 29
+  short       | 20        | 6
+  shorter     | 20        | 5
+  longer_seed | 200       | 29
+}
+
+type SeedLine = plain | with_count | untidy | padded | word_too_many | no_seed | left_out
+
+table spelled(form: SeedLine, supply: Supply) -> Text {
+  :plain         | _ => "seed {supply.seed}"
+  :with_count    | _ => "seed {supply.seed} pieces {supply.piece_count}"
+  :untidy        | _ => "\r\n \u{a0}\t\n SEED  +{supply.seed}\tPieces 0{supply.piece_count} \r"
+  :padded        | _ => "{"\n".repeat(5000)}seed {supply.seed}{" ".repeat(5000)}"
+  :word_too_many | _ => "seed {supply.seed} pieces {supply.piece_count} eggs"
+  :no_seed       | _ => "buy milk\nseed {supply.seed} pieces {supply.piece_count}"
+  :left_out      | _ => ""
+}
+
+test "save replaces just the files that would resume with this game's seed and pieces"
+    with scenarios {
+  (ours, theirs, form) = (each(Supply.all), each(Supply.all), each(SeedLine.all))
+  earlier = "bricks 1\n{spelled(form, theirs)}\nash human\nivy human\n"
+  options = "--seed {ours.seed} --pieces {ours.piece_count}"
+  with_program(() => {
+    write_file("g", earlier)
+    resumed_as = run_command("--resume g").stdout.lines().last().map(line => "{line}")
+    output = run_command(options, input: "save g\nsave fresh\n").stdout
+    is_this_game = resumed_as is some(closing_line) and output.ends_with("{closing_line}\n")
+    expect read_file("g") == if is_this_game { read_file("fresh") } else { earlier }
+    expect output.contains("Saved the game in g.") == is_this_game
+  })
+}
+
 test "a save to a full disk says so, and leaves the earlier file" with scenarios {
   with_program(() => {
     write_file("g.txt", heading)
