@@ -62,7 +62,8 @@ from 3 to 29, and 29 is the full game.
 ## Keeping a game
 
 `save FILE` writes a heading, and then each move that stands. It only replaces a file whose first
-line is `bricks 1`.
+line is `bricks 1`, and whose seed line gives this game's seed and number of pieces. The rest of the
+file isn't looked at, so two games with the same seed and number of pieces count as one.
 
     bricks 1
     seed 20
@@ -123,8 +124,8 @@ forecasts. src/rules.stet states the rules that it's proved to follow, in a game
 - The same seed, number of pieces, moves and strength draw the same reply from the computer.
 - Files are only written by Stet's `io.save` and `io.save_new`. Those are trusted to leave the
   earlier file whole if they fail or are interrupted.
-- `save` checks a file before it replaces it. That the check only passes a first line of `bricks 1`
-  is only tested, and another game's file passes too.
+- `save` checks a file before it replaces it. That the check only passes this game's first line,
+  seed and number of pieces is only tested.
 - Once play has begun, a record only writes after it has found its file missing, or holding just the
   text that it remembers writing. That it remembers the right text is only tested.
 

@@ -278,8 +278,12 @@ test "a game is saved between two catches" with scenarios {
   })
 }
 
-test "save replaces a file whose first line is a saved game's" with scenarios {
-  earlier = each("{heading}{to_second_catch}", "bricks 1", "\u{feff}bricks 1\r\nanything\r\n")
+test "save replaces a file whose first two lines are this game's" with scenarios {
+  earlier = each(
+    "{heading}{to_second_catch}",
+    "bricks 1\nseed 20",
+    "\u{feff}bricks 1\r\nseed 20\r\nanything\r\n",
+  )
   with_program(() => {
     write_file("g.txt", earlier)
     _ = transcript("-3 e1\n-2 a1\nundo\nsave g.txt\n")
@@ -292,7 +296,7 @@ test "save leaves any other file as it was" with scenarios {
   with_program(() => {
     write_file("notes.txt", notes)
     expect transcript("save notes.txt\n").contains(
-      "):\nWon't replace notes.txt: it isn't a saved game whose first line is \"bricks 1\".\nAsh, lay"
+      "):\nWon't replace notes.txt: it isn't a saved game whose first line is \"bricks 1\". Try another name.\nAsh, lay"
     )
     expect read_file("notes.txt") == notes
   })
@@ -303,6 +307,8 @@ test "save leaves another game, or a list that begins like one, as it was" with 
     ("--seed 7", "{heading}-3 a1\n", "seed 7"),
     ("--seed 20 --pieces 6", "{heading}-3 a1\n", "seed 20 pieces 6"),
     ("--seed 20", "bricks 1\nbuy milk\n", "seed 20"),
+    ("--seed 20", "bricks 1", "seed 20"),
+    ("--seed 20", "\u{feff}bricks 1\r\nanything\r\n", "seed 20"),
   )
   with_program(() => {
     write_file("g", earlier)

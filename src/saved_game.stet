@@ -12,11 +12,21 @@ const heading_size = 4
 pub data BadLine { number: Int, reason: Text }
 
 pub fn encode(history: History, players: [Player; 2]) -> Text {
-  length = if history.is_short() { " pieces {history.piece_count}" } else { "" }
-  var text = "{first_line}\nseed {history.seed}{length}\n"
+  var text = "{first_line}\n{seed_line(history)}\n"
   for mason in Mason.all { text.add("{mason.name} {players[Int(mason)].name}\n") }
   for step in history.steps { text.add("{commands.spell(step.move)}\n") }
   text
+}
+
+pub fn seed_line(history: History) -> Text {
+  length = if history.is_short() { " pieces {history.piece_count}" } else { "" }
+  "seed {history.seed}{length}"
+}
+
+// Whether a file with this seed line would resume with this game's seed and number of pieces.
+pub fn is_seed_line_of(text: Str, history: History) -> Bool {
+  supply = read_supply(Line { number: 2, text }) catch _ { return false }
+  supply == (history.seed, history.piece_count)
 }
 
 type Line { number: Int, text: Str }

@@ -102,14 +102,20 @@ spec fn is_lay_by_person(step: Step, players: [Player; 2]) -> Bool {
 
 // Returns what to tell the player.
 fn save(name: Str, history: History, players: [Player; 2], edit record: Record?) -> Text {
-  storage.save(name, saved_game.encode(history, players), edit record) catch e {
+  storage.save(name, history, players, edit record) catch e {
     return match e {
-      storage.OtherFile(_) => "Won't replace {name}: it isn't a saved game whose first line is \"{saved_game.first_line}\"."
+      storage.OtherFile(other) =>
+        "Won't replace {name}: {describe(other, history)}. Try another name."
       io.Error(error) => "Can't save to {error}."
     }
   }
 
   "Saved the game in {name}."
+}
+
+table describe(other: storage.OtherFile, history: History) -> Text {
+  :not_a_game    | _ => "it isn't a saved game whose first line is \"{saved_game.first_line}\""
+  :not_this_game | _ => "it doesn't have this game's line \"{saved_game.seed_line(history)}\""
 }
 
 // Asks until it gets an action that's allowed. The end of the input counts as quitting.

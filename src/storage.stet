@@ -1,23 +1,26 @@
 // Keeps saved games in files, without harming any other file.
 import io
 import system
+import ./history { History }
+import ./players { Player }
 import ./saved_game
 
-pub type OtherFile {}
+pub type OtherFile = not_a_game | not_this_game
 pub type ChangedFile {}
 
 // A file that follows the game. `written` is what this run last wrote there.
 pub type Record { pub readonly path: Path, pub readonly written: Text }
 
 // Writes a saved game to the file that a player named at the prompt, which may be the record's.
-pub fn save(name: Str, text: Str, edit record: Record?) {
-  claim before io.save(replaced, _, _) { last is_saved_game(replaced) returned true }
+pub fn save(name: Str, history: History, players: [Player; 2], edit record: Record?) {
+  claim before io.save(replaced, _, _) { last refusal_to_replace(replaced, history) returned none }
 
   // The player is the one who runs the program, and may keep a game anywhere.
   path = system.any_path(name)
   is_new = not io.exists(path)
-  if not is_new and not is_saved_game(path) { fail OtherFile {} }
+  if not is_new and refusal_to_replace(path, history) is some(reason) { fail reason }
 
+  text = saved_game.encode(history, players)
   (if is_new { io.save_new(path, text) } else { io.save(path, text) }) catch e {
     if edit record is some(kept) and kept.is_at(path) { kept.note_failed_write(text) }
     fail e
@@ -78,14 +81,24 @@ fn holds(path: Path, text: Str) -> Bool {
 // This leaves room for a byte-order mark and a Windows line end.
 const max_first_line_bytes = "\u{feff}{saved_game.first_line}\r\n".size
 
-fn is_saved_game(path: Path) -> Bool {
+// Returns why this game can't be saved over a file, or none if it can.
+fn refusal_to_replace(path: Path, history: History) -> OtherFile? {
   // Reading a pipe or a terminal could wait forever.
-  if io.stat(path)?.kind != :file { return false }
+  if io.stat(path)?.kind != :file { return :not_a_game }
 
   var reader = io.reader(path)
-  line = reader.read_line(max_first_line_bytes) catch io.Error { reason: :too_large, .. } {
-    return false
+  first = reader.read_line(max_first_line_bytes) catch io.Error { reason: :too_large, .. } {
+    return :not_a_game
   }
 
-  line == saved_game.first_line.bytes
+  if first != saved_game.first_line.bytes { return :not_a_game }
+
+  // As in a resume, the seed line is the next that isn't blank.
+  while reader.read_line() is some(bytes) {
+    line = bytes.utf8_lossy()
+    if line.is_blank() { continue }
+    return if saved_game.is_seed_line_of(line, history) { none } else { :not_this_game }
+  }
+
+  :not_this_game
 }
