@@ -1,4 +1,5 @@
 // These tests run the real main on a simulated machine.
+import io
 import random
 import server/scenarios {
   HostProcess, becomes_true, check_all_or_nothing, check_concurrent, main_host, read_file,
@@ -578,6 +579,74 @@ test "of two games that record in one file, the first to move keeps it" with sce
     expect warning == changed_warning
     expect warning_after(first, "-2 e1") == ""
     expect read_file("g") == "{heading}-3 a1\n+3 c1 a1\n-2 e1\n"
+  })
+}
+
+fn rename_folder(from: Path, to: Path) { main_host().run_function(() => io.rename(from, to)) }
+
+fn start_game_in_folder(options: Str = "") -> HostProcess {
+  main_host().run_function(() => io.make_folders("d"))
+  start_game("--seed 20 --ivy human --record d/g {options}")
+}
+
+// Returns a game whose first move wasn't recorded, because its folder was away.
+fn game_with_record_behind() -> HostProcess {
+  game = start_game_in_folder()
+  rename_folder("d", "away")
+  expect warning_after(game, "-3 a1").starts_with("bricks: can't record to \"d/g\": ")
+  rename_folder("away", "d")
+  game
+}
+
+test "a record that's behind catches up at quit, or the end of the input" with scenarios {
+  types_quit = each(true, false)
+  with_program(() => {
+    game = game_with_record_behind()
+    if types_quit { game.type_text("quit\n") } else { game.close_input() }
+    expect game.wait_for_exit(1s) == 0
+    expect read_file("d/g") == "{heading}-3 a1\n" and game.stderr().lines().size == 1
+  })
+}
+
+test "a record goes on from a save to its file" with scenarios {
+  with_program(() => {
+    game = game_with_record_behind()
+    expect warning_after(game, "save d/g") == "" and warning_after(game, "+3 c1 a1") == ""
+    expect read_file("d/g") == "{heading}-3 a1\n+3 c1 a1\n"
+  })
+}
+
+test "quitting with notes in the record's file leaves them, and exits with 1" with scenarios {
+  with_program(() => {
+    game = start_game("--seed 20 --ivy human --record g")
+    write_file("g", "my notes")
+    game.type_text("-3 a1\nquit\n")
+    expect game.wait_for_exit(1s) == 1
+    expect read_file("g") == "my notes"
+    expect game.stdout().ends_with("left unfinished.\nFor the same supply again, use --seed 20.\n")
+    expect game.stderr()
+      == "{changed_warning}bricks: the record in g is incomplete: the file has changed\n"
+  })
+}
+
+test "a last move that can't be recorded exits with 1, and promises no next move" with scenarios {
+  with_program(() => {
+    game = start_game_in_folder("--pieces 5")
+    for line in ["-3 a1", "-2 c1 a1", "-4 b2 a1", "+3 e1 c1"] {
+      expect warning_after(game, line) == ""
+    }
+
+    rename_folder("d", "away")
+    game.type_text("+3 a3 b2\n")
+    expect game.wait_for_exit(1s) == 1
+    expect game.stdout().ends_with(
+      "\nThe supply is used up. Ash wins, 6 to 2.\nFor the same supply again, use --seed 20 --pieces 5.\n"
+    )
+    expect game.stderr() == """
+      bricks: can't record to "d/g": no such file or folder.
+      bricks: the record in d/g is incomplete: "d/g": no such file or folder
+
+      """
   })
 }
 
