@@ -24,6 +24,9 @@
 12. A short game has exactly the first N pieces of its seed's supply, and keeps every other rule.
     The other pieces are never shown, offered or counted in the sky.
 13. A full game plays, prints and saves the same with `--pieces 29` as without it.
+14. Neither `save` nor a record replaces another game's file or a document, within README.md's
+    limits.
+15. If a recorded game exits with 0, its last move or undo was recorded.
 
 ## Other rules
 - If several groups could rise, the one with the most lift to spare goes, and of those the smallest.
@@ -40,8 +43,8 @@
 - A piece in a hand scores nothing. Once it's laid again, it scores for the mason who laid it.
 - An apprentice looks one turn ahead, a journeyman two and a master four. Of equally good moves,
   each prefers the one that launches the most of its rival's points, and a catch to a pass.
-- A refused line costs no turn. The end of the input is the same as `quit`, and exits with 0.
-  Input that can't be read exits with 1.
+- A refused line costs no turn. The end of the input is the same as `quit`. Input that can't be read
+  exits with 1 at once, with no last try at the record.
 - A finished game has no prompt, so its last move can't be taken back, and only `--record` keeps it.
 - `save` replaces a file only if its first line is exactly `bricks 1`, apart from a Windows line end
   or a byte-order mark. So it refuses an empty file, and one with a blank line above `bricks 1`,
@@ -50,7 +53,8 @@
 - A file with no number of pieces, or with `pieces 29`, is a full game, and is saved with none.
 - A file's four heading lines come in their order. As in a move, capitals and extra spaces are fine.
   If the file ends before its heading does, the bad line is the one after its last.
-- A move or an undo is recorded before it's announced. A failure to record goes to standard error,
-  and doesn't change the exit code once play has begun.
+- A move or an undo is recorded before it's announced. A failure to record goes to standard error.
+- A record is behind from a move or an undo that it missed, until a later one or a `save` is written
+  to its file. If it isn't behind when the game stops, its file isn't looked at again.
 - A `save` to the record's file counts as this run's own write, by any name for that file. So does a
   write that's reported as failed, if it's found to have replaced the file.

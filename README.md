@@ -81,6 +81,9 @@ last wrote there, by recording or by `save`. Otherwise it leaves the file alone 
 goes on, and each later move or undo looks again. Two writes in the same instant aren't told apart,
 so one of them can be lost.
 
+If the record is behind at `quit`, the end of the input or the end of the game, it's tried once more
+by the same rule. If that fails too, you're told that it's incomplete, and the exit code is 1.
+
 `--resume FILE` goes on from where the file stops, and doesn't change it. `--ash` and `--ivy` can
 change the seats, but `--seed` and `--pieces` are refused. You may edit the file, and write any
 allowed move as you would type it. If a line is wrong, you're told its number and why, and nothing
@@ -128,6 +131,7 @@ forecasts. src/rules.stet states the rules that it's proved to follow, in a game
   seed and number of pieces is only tested.
 - Once play has begun, a record only writes after it has found its file missing, or holding just the
   text that it remembers writing. That it remembers the right text is only tested.
+- When a recorded game stops, the exit code is 0 only if that text is the game as it stands.
 
 It's only tested that the move that's made is the one that you typed or the computer picked, that
 `undo` goes back to the lay that it picked, and that what's printed is what happened. The proofs

@@ -52,6 +52,24 @@ fn report_usage(error: cli.Error) -> u8 {
   cli.report(error)
 }
 
+// Tries once more if the record is behind, and returns the exit code.
+fn finish_record(edit record: Record, text: Str) -> u8 {
+  proved require storage.follows(record, text)
+  claim if record.is_behind { result == 1 } else { result == 0 and record.written == text }
+
+  if not record.is_behind { return 0 }
+  record.update(text) catch e {
+    reason: LogLine = match e {
+      storage.ChangedFile(_) => "the file has changed"
+      io.Error(error) => "{error}"
+    }
+
+    return io.report(1, "bricks: the record in {record.path} is incomplete: {reason}")
+  }
+
+  0
+}
+
 fn main() -> u8 {
   options = cli.read<Options>("bricks") catch e { return report_usage(e) }
   seed = options.seed else Random.below(fresh_seeds)
@@ -78,8 +96,9 @@ fn main() -> u8 {
     }
   }
 
-  session.run(history, players, edit record) catch e { return io.report(1, "bricks: {e}") }
+  session.run(edit history, players, edit record) catch e { return io.report(1, "bricks: {e}") }
 
   Console.print(report.closing_line(history))
-  0
+  edit kept = record else return 0
+  finish_record(edit kept, saved_game.encode(history, players))
 }

@@ -13,11 +13,16 @@ import ./storage { Record }
 type Action = play(Move) | take_back(at: Size) | quit
 
 // The players are Ash's and then Ivy's.
-pub fn run(take history: History, players: [Player; 2], edit record: Record?) {
+pub fn run(edit history: History, players: [Player; 2], edit record: Record?) {
+  proved require storage.follows(record, saved_game.encode(history, players))
+  claim if succeeds { storage.follows(record, saved_game.encode(history, players)) }
+
   var input = io.stdin()
   Console.print("{report.rules}\n\n{report.seed_line(history)}\n")
   Console.print("{report.position(history.game)}\n")
   while not history.game.is_over() {
+    invariant storage.follows(record, saved_game.encode(history, players))
+
     mason = history.game.mover
     player = players[Int(mason)]
     action: Action = if player is :human {
@@ -59,6 +64,7 @@ fn record_move(edit record: Record, history: History, players: [Player; 2]) {
     match e {
       storage.ChangedFile(_) =>
         Log.line("bricks: {record.path} has changed, so the move wasn't recorded.")
+      io.Error(error) if history.game.is_over() => Log.line("bricks: can't record to {error}.")
       io.Error(error) => Log.line("bricks: can't record to {error}. The next move will try again.")
     }
   }

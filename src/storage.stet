@@ -8,12 +8,22 @@ import ./saved_game
 pub type OtherFile = not_a_game | not_this_game
 pub type ChangedFile {}
 
-// A file that follows the game. `written` is what this run last wrote there.
-pub type Record { pub readonly path: Path, pub readonly written: Text }
+// A file that follows the game.
+pub type Record {
+  pub readonly path: Path,
+  pub readonly written: Text,            // This is what this run last wrote there.
+  pub readonly is_behind: Bool = false,  // The latest move or undo has yet to be written.
+}
+
+// Either the record has this text, or it's known to be behind.
+pub spec fn follows(record: Record?, text: Str) -> Bool {
+  if record is some(kept) { kept.is_behind or kept.written == text }
+}
 
 // Writes a saved game to the file that a player named at the prompt, which may be the record's.
 pub fn save(name: Str, history: History, players: [Player; 2], edit record: Record?) {
   claim before io.save(replaced, _, _) { last refusal_to_replace(replaced, history) returned none }
+  claim identical(record, old record) or follows(record, saved_game.encode(history, players))
 
   // The player is the one who runs the program, and may keep a game anywhere.
   path = system.any_path(name)
@@ -26,7 +36,7 @@ pub fn save(name: Str, history: History, players: [Player; 2], edit record: Reco
     fail e
   }
 
-  if edit record is some(kept) and kept.is_at(path) { kept.written = text }
+  if edit record is some(kept) and kept.is_at(path) { kept.note_write(text) }
 }
 
 // Writes a record for the first time. Its file has to be new, or the one that was resumed.
@@ -48,13 +58,25 @@ pub fn Record.update(edit self, text: Str) {
     last io.stat(replaced) returned none or last holds(replaced, old @written) returned true
   }
 
+  claim @is_behind == fails
+  claim if succeeds {
+    @written == text
+      and any io.save(path, data, _) returned _ { path == @path and data == text.bytes }
+  }
+
+  @is_behind = true
   if io.stat(@path) is not none and not holds(@path, @written) { fail ChangedFile {} }
   io.save(@path, text) catch e {
     @note_failed_write(text)
     fail e
   }
 
+  @note_write(text)
+}
+
+fn Record.note_write(edit self, text: Str) {
   @written = text
+  @is_behind = false
 }
 
 // If there's no telling, the record will take its file for changed, which harms nothing.
