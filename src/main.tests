@@ -399,6 +399,26 @@ test "a game resumes between two catches, without its earlier moves being told" 
   })
 }
 
+test "a game that's resumed at a catch shows the usual lines, and so does help" with scenarios {
+  with_program(() => {
+    _ = transcript("{to_second_catch}save g.txt\n")
+    output = resumed("help\ncatch -3\n")
+    page = """
+      Ash    0 points, holding +3
+      Ivy    0 points
+      Sky    2 pieces
+      Offer  -2 -4 +2
+      Then   -2 +3 -3 +1 -3 +3 -2 +3 +2 +1 +1 -2 +2 -2 -4 -2 +3 -4 +3 -2
+      Then   -2 -3 +2
+
+      Ivy, catch
+      """
+    expect output.count("─\n{page}") == 2 and output.count("a1 Ash -3") == 2
+    expect output.count(" Ivy +3 ") + output.count(" Ash +3 ") == 2
+    expect output.cut_text("Ivy catches a -3.").1?.contains("\nSky    1 piece\n") == true
+  })
+}
+
 test "undo wakes a resting hand, and reaches a resumed file's moves but not the file"
     with scenarios {
   with_program(() => {
