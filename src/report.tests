@@ -85,13 +85,22 @@ fn pieces_after(heading: Str, printed: Str) -> List<Piece> {
   lines.flat_map(line => line.words().filter_map(word => Piece.parse(word)))
 }
 
+// Lets any rising section go.
+fn after_passes(take game: Game) -> Game {
+  while game.refusal(:let_go) is none { game = game.after(:let_go) }
+  game
+}
+
 // The referee's answers say what's on offer here, so the Offer line can't drift from them.
 fn check_position(game: Game) {
   printed = position(game)
   offer = pieces_after("Offer", printed)
+  next = after_passes(game)
   for piece in Piece.all {
     move: Move = :lay(Lay { source: :supply, piece, place: 0, mortar: none })
-    expect offer.has(piece) == (game.refusal(move) != :not_on_offer)
+    if not next.is_over() {
+      expect offer.has(piece) == (next.refusal(move) != :not_on_offer)
+    }
   }
 
   // A person reads the same supply as the computer does, in the same order.
@@ -103,7 +112,7 @@ fn check_position(game: Game) {
     expect pieces_after(mason.title, printed) == game.hand(mason).pieces
   }
 
-  expect printed.contains("\nSky    {game.sky.size} piece")
+  expect printed.contains("\nSky    {next.sky.size} piece")
 }
 
 test "the supply is shown in order, wherever its first stone is" (seed: u32) {
@@ -159,8 +168,8 @@ test "all through a game, what's printed is what the referee has" (seed: u32) {
   var game = Game.new(edit rng)
   while rng.choice(game.legal_moves()) is some(move) {
     next = game.after(move)
+    check_position(game)
     if move is :lay(lay) {
-      check_position(game)
       if not next.rising.is_empty() { check_breakaway(game, lay, next) }
       check_preview(game, lay, next)
     } else {
