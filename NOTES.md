@@ -39,6 +39,8 @@
   an Offer line of its own. If the mover has no stone that they may lay, the game ends in a draw,
   even with one in a resting hand.
 - If a pile has several pieces of the kind that's laid, the first of them is taken.
+- A breakaway during play shows just its picture. After a resume at a catch, and for `help` at one,
+  the usual lines follow. There a rising piece scores nothing, and counts as in the sky.
 - A mason can't pass instead of laying a piece.
 - A piece in a hand scores nothing. Once it's laid again, it scores for the mason who laid it.
 - An apprentice looks one turn ahead, a journeyman two and a master four. Of equally good moves,

@@ -46,10 +46,17 @@ fn labels(pile: [Piece]) -> Text { pile.map(piece => piece.label).join(" ") }
 
 // Shows the wall, the scores and where every other piece is.
 pub fn position(game: Game) -> Text {
-  if game.phase is not :laying { return picture.of_breakaway(game.wall, game.rising) }
-
   masons = Mason.all.map(mason => standing(game, mason)).join("\n")
-  "{picture.of_wall(game.wall)}\n{masons}\nSky    {game.sky.size.with_noun("piece", "pieces")}{supply(game)}"
+  sky = (game.sky.size + game.rising.size).with_noun("piece", "pieces")
+  "{drawing(game)}\n{masons}\nSky    {sky}{supply(game)}"
+}
+
+pub fn drawing(game: Game) -> Text {
+  if game.phase is :laying {
+    picture.of_wall(game.wall)
+  } else {
+    picture.of_breakaway(game.wall, game.rising)
+  }
 }
 
 fn standing(game: Game, mason: Mason) -> Text {

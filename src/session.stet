@@ -51,8 +51,10 @@ pub fn run(edit history: History, players: [Player; 2], edit record: Record?) {
     if edit record is some(kept) { record_move(edit kept, history, players) }
 
     Console.print(announcement)
-    if history.game.phase is not :second_catch {
-      Console.print("\n{report.position(history.game)}\n")
+    match history.game.phase {
+      :laying => Console.print("\n{report.position(history.game)}\n")
+      :first_catch => Console.print("\n{report.drawing(history.game)}\n")
+      :second_catch => {}
     }
   }
 
