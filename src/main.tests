@@ -365,6 +365,46 @@ test "save replaces just the files that would resume with this game's seed and p
   })
 }
 
+// The simulated machine starts with a folder called data.
+fn file_names() -> List<Text> {
+  main_host().run_function(() => io.list_names(".")).filter(name => name != "data")
+}
+
+test "save drops one pair of quotes from around a name" with scenarios {
+  quoted = each(`"My Game.txt"`, "'My Game.txt'")
+  with_program(() => {
+    output = transcript("save My Game.txt\n-3 a1\nsave {quoted}\n")
+    expect output.count("):\nSaved the game in My Game.txt.\n") == 2
+    expect file_names() == ["My Game.txt"]
+    expect run_command(`--resume "My Game.txt"`, input: "moves\n").stdout.contains("1. Ash -3 a1")
+    expect transcript("save \"\"\n") == transcript("save\n")
+  })
+}
+
+test "save keeps any other quote, and any UTF-8" with scenarios {
+  name = each("Ivy's game", "café")
+  with_program(() => {
+    _ = transcript("save {name}\n")
+    expect file_names() == [name] and read_file(name) == heading
+  })
+}
+
+test "save refuses a name that isn't UTF-8" with scenarios {
+  with_program(() => {
+    output = run_command("--seed 20 --ivy human", input: concat(["save caf", [0xe9], "\n"])).stdout
+    expect file_names().is_empty()
+    expect output.contains("):\nThat name isn't valid UTF-8, so nothing was saved.\nAsh, lay")
+  })
+}
+
+test "a name that begins with a dash is told in a form that --resume takes" with scenarios {
+  name = each("-", "-3 a1")
+  with_program(() => {
+    expect transcript("save {name}\n").contains("):\nSaved the game in ./{name}.\n")
+    expect file_names() == [name] and run_command("--resume './{name}'").exit_code == 0
+  })
+}
+
 test "a save to a full disk says so, and leaves the earlier file" with scenarios {
   with_program(() => {
     write_file("g.txt", heading)

@@ -63,6 +63,11 @@ mkdir inner
 [ "$(count "^Won't replace ../moves")" = 1 ] || fail "a pipe wasn't refused"
 printf 'bricks 1\nseed 20\nash human\nivy human\n-3 a1\n' | cmp - 'My Game.txt'
 
+# Stet's paths use U+10FEE9 to stand for the byte E9, but a name may really have that character.
+name=$(printf 'caf\364\217\273\251')
+printf 'save %s\n' "$name" | "$PROGRAM" > game
+"$PROGRAM" --resume "$name" < /dev/null > game || fail "a save didn't resume by its name"
+
 # A masters' game goes on the same way from a cut record, past a million blank lines.
 "$PROGRAM" --seed=-9223372036854775808 --ash master --ivy master --record whole < /dev/null > game
 { head -n 10 whole; yes '' | head -n 1000000; sed -n 11,20p whole; } > cut
