@@ -1,6 +1,8 @@
 // These tests run the real main on a simulated machine.
 import io
 import random
+import shlex
+import system
 import server/scenarios {
   HostProcess, becomes_true, check_all_or_nothing, check_concurrent, main_host, read_file,
   remove_file, run_command, start_command, write_file,
@@ -402,6 +404,48 @@ test "a name that begins with a dash is told in a form that --resume takes" with
   with_program(() => {
     expect transcript("save {name}\n").contains("):\nSaved the game in ./{name}.\n")
     expect file_names() == [name] and run_command("--resume './{name}'").exit_code == 0
+  })
+}
+
+table NamePart   | bytes: [u8] {
+  letter         | "G"
+  space          | " "
+  dash           | "-"
+  double_quote   | "\""
+  single_quote   | "'"
+  accent         | "é"
+  latin_1_accent | [0xe9]
+  replacement    | "\u{fffd}"
+  path_escape    | "\u{10fee9}"
+}
+
+type NameParts = List<NamePart> where it.size <= 4
+
+test "a save goes to just the name that was meant, and resumes by the name that's told" (
+  parts: NameParts,
+) with scenarios {
+  name = parts.flat_map(part => part.bytes)
+  quote = each("\"", "'", "")
+
+  // Without quotes, these would be another way to type a shorter name.
+  is_wrapped = parts.size >= 2
+    and parts[0] == parts[parts.size - 1]
+    and parts[0] is :double_quote | :single_quote
+  if quote == "" and (is_wrapped or name.trim() != name) { return }
+
+  with_program(() => {
+    typed = concat(["-3 a1\nsave ", quote, name, quote, "\n"])
+    output = run_command("--seed 20 --ivy human", input: typed).stdout
+    told =
+      output.lines().filter_map(line => line.strip_prefix("Saved the game in ")?.strip_suffix("."))
+    if name.is_empty() or parts.has(:latin_1_accent) {
+      expect told.is_empty() and file_names().is_empty()
+      return
+    }
+
+    expect file_names() == [system.decode_file_name(name)]
+    arguments = shlex.join(["--resume", system.decode_file_name(told[0])])
+    expect run_command(arguments, input: "moves\n").stdout.contains("\n1. Ash -3 a1\n")
   })
 }
 
