@@ -17,7 +17,7 @@
 7. Every game comes to an end: only so many moves can stand.
 8. After an undo or a resume, the game is exactly what the moves that stand make from the start, by
    the referee's rules.
-9. Whatever is saved resumes as the same game.
+9. Whatever is saved resumes as the same game, by the name that I was told.
 10. A failed or interrupted write leaves the earlier file whole.
 11. The computer's choice depends only on the seed, the number of pieces, its strength and the moves
     that stand.
@@ -51,6 +51,8 @@
 - `save` replaces a file only if its first line is exactly `bricks 1`, apart from a Windows line end
   or a byte-order mark. So it refuses an empty file, and one with a blank line above `bricks 1`,
   though that resumes. It doesn't expand `~`.
+- `save -x` writes the file `-x`, and calls it `./-x`, since `--resume` takes `-x` for an option.
+- A name that's just one `"` or `'` has no pair of quotes, so it's used as it is.
 - `--record` takes any name for the resumed file as the same, such as `g.txt` and `./g.txt`.
 - A file with no number of pieces, or with `pieces 29`, is a full game, and is saved with none.
 - A file's four heading lines come in their order. As in a move, capitals and extra spaces are fine.

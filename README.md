@@ -73,6 +73,10 @@ file isn't looked at, so two games with the same seed and number of pieces count
 
 A quick game's second line also has its number of pieces, as in `seed 20 pieces 6`.
 
+FILE is the rest of the line, and has to be valid UTF-8. One pair of `"` or `'` around it is
+dropped, so `save My Game.txt` and `save "My Game.txt"` write the same file. Any other quote is part
+of the name.
+
 `--record FILE` writes the same at the start, and after every move and undo. It refuses a file that
 exists, unless that's the one being resumed: `--resume game.txt --record game.txt`.
 

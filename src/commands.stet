@@ -10,22 +10,35 @@ pub table Mistake | message: Str {
   unknown_piece   | "A piece is a stone (-4, -3, -2) or a brick (+1, +2, +3)."
   unknown_place   | "There's no such place. Use the names in the picture, such as a1 or b2."
   missing_file    | "Name the file to save to, as in: save game.txt"
+  file_not_utf8   | "That name isn't valid UTF-8, so nothing was saved."
 }
 
-pub fn parse(line: Str) -> Command {
-  lowered = line.lower_ascii()
+pub fn parse(line: [u8]) -> Command {
+  lowered = line.utf8_lossy().lower_ascii()
   words = lowered.words().list()
   match words {
     ["moves"] => :moves
     ["undo"] => :undo
-    ["save"] => fail Mistake.missing_file
-    ["save", ..] => :save(line.trim()["save".size..].trim())
+    ["save", ..] => :save(parse_file_name(line.trim()["save".size..].trim()))
     ["hint"] => :hint
     ["help" | "?"] => :help
     ["quit" | "q"] => :quit
     ["try", ..] => :preview(parse_move(words[1..]))
     else => :play(parse_move(words))
   }
+}
+
+fn parse_file_name(typed: [u8]) -> Text {
+  name = unquoted(typed.utf8() else fail Mistake.file_not_utf8)
+  if name.is_empty() { fail Mistake.missing_file }
+
+  // The player is told this name, and --resume doesn't take one that looks like an option.
+  if name.starts_with("-") { "./{name}" } else { name }
+}
+
+// Drops one pair of matching quotes.
+fn unquoted(text: Str) -> Str {
+  text.strip_prefix(`"`)?.strip_suffix(`"`) else text.strip_prefix("'")?.strip_suffix("'") else text
 }
 
 fn parse_move(words: [Str]) -> Move {

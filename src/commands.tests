@@ -51,3 +51,17 @@ test "a file's name is the rest of the line, with its capitals and inner spaces"
   expect parse(each("save {name}", " \tSAVE\t {name} \r")) == :save(name)
   expect parse(each("save", " Save \t")) fails :missing_file
 }
+
+test "only one pair of matching quotes is dropped, and what's between is kept exactly" {
+  (typed, name) = each(
+    (`" a  b "`, " a  b "),
+    (`""a""`, `"a"`),
+    (`"'a'"`, "'a'"),
+    (`'a' 'b'`, "a' 'b"),
+    (`"a'`, `"a'`),
+    (`"a" b`, `"a" b`),
+    (`"`, `"`),
+    ("'", "'"),
+  )
+  expect parse("save {typed} ") == :save(name)
+}

@@ -105,7 +105,7 @@ fn read_move(line: Line) -> Move {
   command = commands.parse(line.text) catch mistake {
     match mistake {
       :unknown_piece | :unknown_place => fail line.rejection(mistake.message)
-      :unknown_command | :missing_file => fail not_a_move
+      :unknown_command | :missing_file | :file_not_utf8 => fail not_a_move
     }
   }
 

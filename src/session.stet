@@ -140,7 +140,7 @@ fn ask(
   loop {
     Console.print(report.prompt(game))
     line = input.read_line() else return :quit
-    command = commands.parse(line.utf8_lossy()) catch mistake {
+    command = commands.parse(line) catch mistake {
       Console.print(mistake.message)
       continue
     }

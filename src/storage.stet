@@ -26,7 +26,7 @@ pub fn save(name: Str, history: History, players: [Player; 2], edit record: Reco
   claim identical(record, old record) or follows(record, saved_game.encode(history, players))
 
   // The player is the one who runs the program, and may keep a game anywhere.
-  path = system.any_path(name)
+  path = system.any_path(system.decode_file_name(name))
   is_new = not io.exists(path)
   if not is_new and refusal_to_replace(path, history) is some(reason) { fail reason }
 
