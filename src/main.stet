@@ -71,6 +71,10 @@ fn finish_record(edit record: Record, text: Str) -> u8 {
 }
 
 fn main() -> u8 {
+  claim if result == 0 {
+    after Record.start(_, _, _) returned _ { last finish_record returned 0 }
+  }
+
   options = cli.read<Options>("bricks") catch e { return report_usage(e) }
   seed = options.seed else Random.below(fresh_seeds)
   var history = History.new(seed, options.pieces else set_size), players = default_players

@@ -16,12 +16,14 @@ type Action = play(Move) | take_back(at: Size) | quit
 pub fn run(edit history: History, players: [Player; 2], edit record: Record?) {
   proved require storage.follows(record, saved_game.encode(history, players))
   claim if succeeds { storage.follows(record, saved_game.encode(history, players)) }
+  claim (record is none) == (old record is none)
 
   var input = io.stdin()
   Console.print("{report.rules}\n\n{report.seed_line(history)}\n")
   Console.print("{report.position(history.game)}\n")
   while not history.game.is_over() {
     invariant storage.follows(record, saved_game.encode(history, players))
+    invariant (record is none) == (old record is none)
 
     mason = history.game.mover
     player = players[Int(mason)]
@@ -135,6 +137,7 @@ fn ask(
 ) -> Action {
   claim if succeeds and result is :play(move) { history.game.refusal(move) is none }
   claim if succeeds and result is :take_back(at) { lay_to_undo(history.steps, players) == at }
+  claim (record is none) == (old record is none)
 
   game = history.game
   loop {

@@ -24,6 +24,7 @@ pub spec fn follows(record: Record?, text: Str) -> Bool {
 pub fn save(name: Str, history: History, players: [Player; 2], edit record: Record?) {
   claim before io.save(replaced, _, _) { last refusal_to_replace(replaced, history) returned none }
   claim identical(record, old record) or follows(record, saved_game.encode(history, players))
+  claim (record is none) == (old record is none)
 
   // The player is the one who runs the program, and may keep a game anywhere.
   path = system.any_path(system.decode_file_name(name))
