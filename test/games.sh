@@ -63,6 +63,22 @@ mkdir inner
 [ "$(count "^Won't replace ../moves")" = 1 ] || fail "a pipe wasn't refused"
 printf 'bricks 1\nseed 20\nash human\nivy human\n-3 a1\n' | cmp - 'My Game.txt'
 
+# A record doesn't wait on a pipe that has taken its file's place.
+status=0
+{
+  for _ in $(seq 300); do [ -e piped ] || sleep 0.1; done
+  rm piped && mkfifo piped && echo '-3 a1'
+} | timeout 60 "$PROGRAM" --seed 20 --ivy human --record piped > game 2>&1 || status=$?
+[ "$status" = 1 ] && [ -p piped ] || fail "a record over a pipe exited with $status"
+[ "$(count 'has changed')" = 2 ] || fail "a pipe wasn't reported"
+
+# A save finds the seed line past a million blank lines.
+{ echo 'bricks 1'; yes '' | head -n 1000000; echo 'seed 20'; } > padded
+echo 'save padded' | "$PROGRAM" --seed 7 > game
+[ "$(count "^Won't replace padded")" = 1 ] || fail "another game wasn't refused"
+echo 'save padded' | "$PROGRAM" --seed 20 > game
+[ "$(count '^Saved the game in padded')" = 1 ] || fail "this game wasn't replaced"
+
 # Stet's paths use U+10FEE9 to stand for the byte E9, but a name may really have that character.
 name=$(printf 'caf\364\217\273\251')
 printf 'save %s\n' "$name" | "$PROGRAM" > game
