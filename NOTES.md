@@ -1,10 +1,7 @@
 # Notes
 
 ## Open questions
-- A short game has to resume as the same game, but no form is given for its file. Here its second
-  line is `seed 20 pieces 6`, so the heading keeps its four lines. Is that the form you want?
-- `--pieces` with `--resume` is a usage error, as `--seed` is, even if it's 29 or the file's own
-  number. Should a number that matches the file be allowed?
+None.
 
 ## Rules that must always hold
 1. After each turn, no group that is free to rise has more lift than weight.
@@ -50,10 +47,11 @@
 - A finished game has no prompt, so its last move can't be taken back, and only `--record` keeps it.
 - `save` replaces a file only if its first line is exactly `bricks 1`, apart from a Windows line end
   or a byte-order mark. So it refuses an empty file, and one with a blank line above `bricks 1`,
-  though that resumes. It doesn't expand `~`.
+  though that resumes. Blank lines above the seed line are fine. It doesn't expand `~`.
 - `save -x` writes the file `-x`, and calls it `./-x`, since `--resume` takes `-x` for an option.
 - A name that's just one `"` or `'` has no pair of quotes, so it's used as it is.
 - `--record` takes any name for the resumed file as the same, such as `g.txt` and `./g.txt`.
+- `--pieces` with `--resume` is a usage error, even if it's 29 or the file's own number.
 - A file with no number of pieces, or with `pieces 29`, is a full game, and is saved with none.
 - A file's four heading lines come in their order. As in a move, capitals and extra spaces are fine.
   If the file ends before its heading does, the bad line is the one after its last.

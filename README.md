@@ -135,7 +135,8 @@ forecasts. src/rules.stet states the rules that it's proved to follow, in a game
   seed and number of pieces is only tested.
 - Once play has begun, a record only writes after it has found its file missing, or holding just the
   text that it remembers writing. That it remembers the right text is only tested.
-- When a recorded game stops, the exit code is 0 only if that text is the game as it stands.
+- A recorded game only exits with 0 if that text is the game as it stands. That a record does write
+  whenever it may is only tested.
 
 It's only tested that the move that's made is the one that you typed or the computer picked, that
 `undo` goes back to the lay that it picked, and that what's printed is what happened. The proofs
@@ -147,16 +148,20 @@ don't rule out a panic while a game is read or printed, or a slow search.
   rather catch than pass.
 - All that's printed. Through random games, each block and joint, the offer, the supply's order,
   the hands, the scores, each breakaway's losses, `try` and the ending are compared with the
-  referee's state.
+  referee's state, at catches too.
 - Reading commands and options, the reason that's given for a refusal, and that a seed repeats a
   game while fresh games differ.
 - That `--pieces` gives the game its number, and that `--pieces 29` prints and records just what
   leaving it out does.
 - That whatever is saved resumes as the same game. Every possible move is read back from its line,
   random games of any length are read back whole, and a full and a quick game are each resumed from
-  every move of their records.
+  every move of their records. Names with quotes, dashes and odd bytes are saved to, and resumed by
+  the name that's told.
+- That `save` reads a seed line as `--resume` does.
 - Which files `--resume` and `--record` refuse, and that a record follows each move and undo. A
   record is also put through a full disk, kills and power cuts, and two games that race to begin it.
+  Its file, its warnings and the exit code are compared with a model, while the file is changed,
+  removed or moved away.
 - The proofs share the program's table of pieces, and its numbering of courses and columns.
 
 Two slow models also check the claims themselves. Breakaways are compared with one that tries every

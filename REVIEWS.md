@@ -74,3 +74,6 @@ The four questions above are still open, and these are new. The worst is first.
      show the wall properly either. Should such a name be refused?
 8. **About one fresh game in ten with `--pieces 3` is a draw before any move** (60 of my 500). The
    ticket asks for this, but it's a poor start for a learner. Should a fresh seed be drawn again?
+
+## What the owner decided
+Questions 1, 2, 3, 6 and 7 were faults, and are mended. Questions 4, 5 and 8 are settled as built.
