@@ -178,6 +178,25 @@ test "help shows the rules and the position again" with scenarios {
   })
 }
 
+test "? and Q are short for help and quit" with scenarios {
+  with_program(() => {
+    expect transcript("?\nQ\n-3 a1\n") == transcript("help\nquit\n-3 a1\n")
+  })
+}
+
+test "help, hint and try work at a catch, and then it's asked for again" with scenarios {
+  with_program(() => {
+    output = transcript("-3 a1\n+3 c1 a1\n+3 b2 a1\nhelp\nhint\ntry catch -2\n")
+    prompt = "Ash, catch one of -3 +3 (such as catch -3), or pass:\n"
+    [_, help, hint, tried, _] = output.split_text(prompt).list() else panic("not four prompts")
+    (picture, some(lines)) = help.cut_text("↑\n") else panic("nothing is rising")
+    expect ["a1 Ash -3", "c1 Ivy +3", "b2 Ash +3"].all(label => picture.contains(label))
+    expect lines.contains("─\nAsh    0 points\nIvy    0 points\nSky    3 pieces\nOffer  -2 -4 +2\n")
+    expect hint == "A master would play: catch -3\n"
+    expect tried == "There's no such piece left in the section.\n"
+  })
+}
+
 test "the seed is printed before the first position, in a new or a resumed game" with scenarios {
   with_program(() => {
     page = "{report.rules}\n\nSeed 20.\n\n{report.position(History.new(20).game)}\n"
@@ -407,6 +426,15 @@ test "a name that begins with a dash is told in a form that --resume takes" with
   })
 }
 
+test "save takes ~ for an ordinary folder's name" with scenarios {
+  with_program(() => {
+    expect transcript("save ~/g\n").contains("):\nCan't save to \"~/g\": no such file or folder.\n")
+    main_host().run_function(() => io.make_folders("./~"))
+    expect transcript("save ~/g\n").contains("):\nSaved the game in ~/g.\n")
+    expect read_file("./~/g") == heading
+  })
+}
+
 table NamePart   | bytes: [u8] {
   letter         | "G"
   space          | " "
@@ -538,6 +566,29 @@ test "an option takes a seat from the file even if it names the default player" 
   })
 }
 
+test "a finished game resumes at its ending, with no prompt" with scenarios {
+  with_program(() => {
+    moves = "-3 a1\n+3 c1 a1\n+3 b2 a1\npass\npass\n"
+    write_file("g.txt", heading.replace("seed 20", "seed 20 pieces 3") + moves)
+    expect resumed("undo\nsave h\n").ends_with("""
+      Sky    3 pieces
+      Offer  nothing
+
+      The supply is used up. It's a draw, 0 all.
+      For the same supply again, use --seed 20 --pieces 3.
+
+      """)
+    expect read_file("h") is none
+  })
+}
+
+test "a last line with no line end is a move, even if its mortar was cut off" with scenarios {
+  with_program(() => {
+    write_file("g.txt", "{heading}-3 a1\n+3 c1 a1\n-2 e1")
+    expect resumed("moves\n").contains("\n3. Ash -2 e1\nIvy, lay")
+  })
+}
+
 test "a bad line is named, and nothing is played" with scenarios {
   (blank, number) = each(("", 6), ("\n", 7))
   with_program(() => {
@@ -609,6 +660,14 @@ test "a resumed game is recorded in a new file, or its own by another name" with
     write_file("g.txt", "\n{heading}-3 A1\r\n")
     _ = resumed("", "--record {given}")
     expect read_file(name) == "{heading}-3 a1\n"
+  })
+}
+
+test "a seat that's changed on resuming is recorded before any move" with scenarios {
+  with_program(() => {
+    write_file("g.txt", "{heading}-3 a1\n")
+    _ = resumed("", "--record g.txt --ash master")
+    expect read_file("g.txt") == "bricks 1\nseed 20\nash master\nivy human\n-3 a1\n"
   })
 }
 
@@ -730,6 +789,33 @@ test "quitting with notes in the record's file leaves them, and exits with 1" wi
     expect game.stdout().ends_with("left unfinished.\nFor the same supply again, use --seed 20.\n")
     expect game.stderr()
       == "{changed_warning}bricks: the record in g is incomplete: the file has changed\n"
+  })
+}
+
+test "a record that isn't behind doesn't look at its file on the way out" with scenarios {
+  with_program(() => {
+    game = start_game("--seed 20 --ivy human --record g")
+    expect warning_after(game, "-3 a1") == ""
+    write_file("g", "my notes")
+    game.type_text("quit\n")
+    expect game.wait_for_exit(1s) == 0 and game.stderr() == ""
+    expect read_file("g") == "my notes"
+  })
+}
+
+test "an undo that's missed leaves a record behind, even after a save elsewhere" with scenarios {
+  with_program(() => {
+    game = start_game("--seed 20 --ivy human --record g")
+    expect warning_after(game, "-3 a1") == ""
+    write_file("g", "my notes")
+    expect warning_after(game, "undo") == changed_warning
+    expect game.stdout().contains("):\nAsh takes back -3 a1.\n")
+
+    game.type_text("save g\nsave h\nquit\n")
+    expect game.wait_for_exit(1s) == 1 and game.stdout().contains("):\nWon't replace g: ")
+    expect game.stderr()
+      == "{changed_warning}bricks: the record in g is incomplete: the file has changed\n"
+    expect read_file("g") == "my notes" and read_file("h") == heading
   })
 }
 
