@@ -52,27 +52,9 @@ fn report_usage(error: cli.Error) -> u8 {
   cli.report(error)
 }
 
-// Tries once more if the record is behind, and returns the exit code.
-fn finish_record(edit record: Record, text: Str) -> u8 {
-  proved require storage.follows(record, text)
-  claim if record.is_behind { result == 1 } else { result == 0 and record.written == text }
-
-  if not record.is_behind { return 0 }
-  record.update(text) catch e {
-    reason: LogLine = match e {
-      storage.ChangedFile(_) => "the file has changed"
-      io.Error(error) => "{error}"
-    }
-
-    return io.report(1, "bricks: the record in {record.path} is incomplete: {reason}")
-  }
-
-  0
-}
-
 fn main() -> u8 {
   claim if result == 0 {
-    after Record.start(_, _, _) returned _ { last finish_record returned 0 }
+    after Record.start(_, _, _) returned _ { last Record.finish returned 0 }
   }
 
   options = cli.read<Options>("bricks") catch e { return report_usage(e) }
@@ -104,5 +86,5 @@ fn main() -> u8 {
 
   Console.print(report.closing_line(history))
   edit kept = record else return 0
-  finish_record(edit kept, saved_game.encode(history, players))
+  kept.finish(saved_game.encode(history, players))
 }

@@ -50,7 +50,9 @@ pub fn run(edit history: History, players: [Player; 2], edit record: Record?) {
     }
 
     // This comes first, so that Ctrl-C can't lose a move that the players have seen.
-    if edit record is some(kept) { record_move(edit kept, history, players) }
+    if edit record is some(kept) {
+      kept.record_move(saved_game.encode(history, players), history.game.is_over())
+    }
 
     Console.print(announcement)
     match history.game.phase {
@@ -61,17 +63,6 @@ pub fn run(edit history: History, players: [Player; 2], edit record: Record?) {
   }
 
   Console.print(report.ending(history.game))
-}
-
-fn record_move(edit record: Record, history: History, players: [Player; 2]) {
-  record.update(saved_game.encode(history, players)) catch e {
-    match e {
-      storage.ChangedFile(_) =>
-        Log.line("bricks: {record.path} has changed, so the move wasn't recorded.")
-      io.Error(error) if history.game.is_over() => Log.line("bricks: can't record to {error}.")
-      io.Error(error) => Log.line("bricks: can't record to {error}. The next move will try again.")
-    }
-  }
 }
 
 fn think(game: Game, player: Player, edit rng: random.Rng) -> Move {

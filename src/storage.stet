@@ -5,20 +5,9 @@ import ./history { History }
 import ./players { Player }
 import ./saved_game
 
+part recording
+
 pub type OtherFile = not_a_game | not_this_game
-pub type ChangedFile {}
-
-// A file that follows the game.
-pub type Record {
-  pub readonly path: Path,
-  pub readonly written: Text,            // This is what this run last wrote there.
-  pub readonly is_behind: Bool = false,  // The latest move or undo has yet to be written.
-}
-
-// Either the record has this text, or it's known to be behind.
-pub spec fn follows(record: Record?, text: Str) -> Bool {
-  if record is some(kept) { kept.is_behind or kept.written == text }
-}
 
 // Writes a saved game to the file that a player named at the prompt, which may be the record's.
 pub fn save(name: Str, history: History, players: [Player; 2], edit record: Record?) {
@@ -38,67 +27,6 @@ pub fn save(name: Str, history: History, players: [Player; 2], edit record: Reco
   }
 
   if edit record is some(kept) and kept.is_at(path) { kept.note_write(text) }
-}
-
-// Writes a record for the first time. Its file has to be new, or the one that was resumed.
-pub fn Record.start(path: Path, text: Str, resumed: Path?) -> Record {
-  claim if resumed is none { io.save never called }
-
-  if resumed is some(source) and io.is_same_file(source, path) {
-    io.save(path, text)
-  } else {
-    io.save_new(path, text)
-  }
-
-  Record { path, written: text }
-}
-
-// Writes the record again, unless someone else has changed its file.
-pub fn Record.update(edit self, text: Str) {
-  claim before io.save(replaced, _, _) {
-    last io.stat(replaced) returned none or last holds(replaced, old @written) returned true
-  }
-
-  claim @is_behind == fails
-  claim if succeeds {
-    @written == text
-      and any io.save(path, data, _) returned _ { path == @path and data == text.bytes }
-  }
-
-  @is_behind = true
-  if io.stat(@path) is not none and not holds(@path, @written) { fail ChangedFile {} }
-  io.save(@path, text) catch e {
-    @note_failed_write(text)
-    fail e
-  }
-
-  @note_write(text)
-}
-
-fn Record.note_write(edit self, text: Str) {
-  @written = text
-  @is_behind = false
-}
-
-// If there's no telling, the record will take its file for changed, which harms nothing.
-fn Record.is_at(self, path: Path) -> Bool {
-  io.is_same_file(@path, path) catch _ { false }
-}
-
-// A write can fail after it has replaced the file, which mustn't then pass for someone else's.
-fn Record.note_failed_write(edit self, text: Str) {
-  has_landed = holds(@path, text) catch _ { false }
-  if has_landed { @written = text }
-}
-
-fn holds(path: Path, text: Str) -> Bool {
-  claim if succeeds and result {
-    any io.read(from, _) returned contents { from == path and contents == text.bytes }
-  }
-
-  // This keeps a pipe or a huge file from being read.
-  stat = io.stat(path) else return false
-  stat.kind is :file and stat.size == text.size and io.read(path) == text.bytes
 }
 
 // This leaves room for a byte-order mark and a Windows line end.
