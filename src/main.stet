@@ -8,14 +8,14 @@ import ./players { Player }
 import ./report
 import ./saved_game
 import ./session
-import ./storage { Record }
+import ./storage { KeptGame }
 
 // Files only change by these two calls, which write all of a file or leave it as it was.
 claim never uses files except [files.read, io.save, io.save_new]
 claim before io.save(_, _, durable) { durable }
 
 // Each of these says which files it may replace.
-claim never uses io.save except [storage.save, Record.start, Record.update]
+claim never uses io.save except [KeptGame.save, KeptGame.start_record, storage.Record.update]
 
 // A building duel with buoyant bricks and heavy stones.
 data Options {
@@ -54,7 +54,7 @@ fn report_usage(error: cli.Error) -> u8 {
 
 fn main() -> u8 {
   claim if result == 0 {
-    after Record.start(_, _, _) returned _ { last Record.finish returned 0 }
+    after KeptGame.start_record(_, _, _) returned _ { last KeptGame.finish_record returned 0 }
   }
 
   options = cli.read<Options>("bricks") catch e { return report_usage(e) }
@@ -70,21 +70,15 @@ fn main() -> u8 {
     }
   }
 
-  players = [options.ash else players[0], options.ivy else players[1]]
-  var record: Record? = none
+  var kept = KeptGame.new(history, [options.ash else players[0], options.ivy else players[1]])
   if options.record is some(file) {
-    record = Record.start(
-      file.path(),
-      saved_game.encode(history, players),
-      options.resume?.path(),
-    ) catch e {
+    kept.start_record(file.path(), options.resume?.path()) catch e {
       return io.report(1, "bricks: can't record to {e}")
     }
   }
 
-  session.run(edit history, players, edit record) catch e { return io.report(1, "bricks: {e}") }
+  session.run(edit kept) catch e { return io.report(1, "bricks: {e}") }
 
-  Console.print(report.closing_line(history))
-  edit kept = record else return 0
-  kept.finish(saved_game.encode(history, players))
+  Console.print(report.closing_line(kept.history))
+  if kept.is_recorded { kept.finish_record() } else { 0 }
 }

@@ -1,54 +1,59 @@
 // The file that --record keeps up with a game: when it's written, and what's said if it can't be.
 part of storage
 
-// A file that follows the game.
-pub type Record {
-  pub readonly path: Path,
-  pub readonly written: Text,            // This is what this run last wrote there.
-  pub readonly is_behind: Bool = false,  // The latest move or undo has yet to be written.
-}
-
-// Either the record has this text, or it's known to be behind.
-pub spec fn follows(record: Record?, text: Str) -> Bool {
-  if record is some(kept) { kept.is_behind or kept.written == text }
+type Record {
+  path: Path,
+  written: Text,            // This is what this run last wrote there.
+  is_behind: Bool = false,  // The latest move or undo has yet to be written.
 }
 
 // Writes a record for the first time. Its file has to be new, or the one that was resumed.
-pub fn Record.start(path: Path, text: Str, resumed: Path?) -> Record {
+pub fn KeptGame.start_record(edit self, path: Path, resumed: Path?) {
+  claim if succeeds { @is_recorded }
   claim if resumed is none { io.save never called }
 
+  text = @text()
   if resumed is some(source) and io.is_same_file(source, path) {
     io.save(path, text)
   } else {
     io.save_new(path, text)
   }
 
-  Record { path, written: text }
-}
-
-// Follows a move or an undo. If that fails, the players are warned and play goes on.
-pub fn Record.record_move(edit self, text: Str, is_game_over: Bool) {
-  @catch_up(text, if is_game_over { :last_move } else { :move })
+  @record = Record { path, written: text }
+  @is_recorded = true
 }
 
 // Tries once more if the record is behind, and returns the exit code.
-pub fn Record.finish(edit self, text: Str) -> u8 {
-  proved require follows(self, text)
-  claim if @is_behind { result == 1 } else { result == 0 and @written == text }
+pub fn KeptGame.finish_record(edit self) -> u8 {
+  claim result == if @is_behind() { 1 } else { 0 }
+  claim if result == 0 and @record is some(record) { record.written == @text() }
 
-  if @is_behind { @catch_up(text, :exit) }
-  if @is_behind { 1 } else { 0 }
+  @catch_up(:exit)
+  if @is_behind() { 1 } else { 0 }
+}
+
+fn KeptGame.is_behind(self) -> Bool { @record?.is_behind == true }
+
+// A record is behind from just before the game changes until a write succeeds. So however a write
+// fails, the record still gets its last try, and the exit code is right.
+fn KeptGame.fall_behind(edit self) {
+  if edit @record is some(record) { record.is_behind = true }
 }
 
 // When a record is written, which decides what's said if it can't be.
 type Occasion = move | last_move | exit
 
-fn Record.catch_up(edit self, text: Str, occasion: Occasion) {
-  @update(text) catch failure {
-    incomplete: LogLine = "bricks: the record in {@path} is incomplete"
+// Writes the record if it's behind. A failure only gets a warning, so that play can go on.
+fn KeptGame.catch_up(edit self, occasion: Occasion) {
+  if not @is_behind() { return }
+
+  text = @text()
+  edit record = @record else panic("only a record can be behind")
+  record.update(text) catch failure {
+    incomplete: LogLine = "bricks: the record in {record.path} is incomplete"
     Log.line(match failure {
       ChangedFile(_) => match occasion {
-        :move | :last_move => "bricks: {@path} has changed, so the move wasn't recorded."
+        :move | :last_move => "bricks: {record.path} has changed, so the move wasn't recorded."
         :exit => "{incomplete}: the file has changed"
       }
       io.Error(error) => match occasion {
@@ -64,6 +69,7 @@ type ChangedFile {}
 
 // Writes the record again, unless someone else has changed its file.
 fn Record.update(edit self, text: Str) {
+  proved require @is_behind
   claim before io.save(replaced, _, _) {
     last io.stat(replaced) returned none or last holds(replaced, old @written) returned true
   }
@@ -74,9 +80,6 @@ fn Record.update(edit self, text: Str) {
       and any io.save(path, data, _) returned _ { path == @path and data == text.bytes }
   }
 
-  // Any step below can fail, and has to leave the record behind if it does. That's how a missed
-  // move gets its last try, and its exit code.
-  @is_behind = true
   if io.stat(@path) is not none and not holds(@path, @written) { fail ChangedFile {} }
   io.save(@path, text) catch e {
     @note_failed_write(text)

@@ -8,40 +8,33 @@ import ./players { Player }
 import ./referee { Game, Move }
 import ./report
 import ./saved_game
-import ./storage { Record }
+import ./storage { KeptGame }
 
 type Action = play(Move) | take_back(at: Size) | quit
 
-// The players are Ash's and then Ivy's.
-pub fn run(edit history: History, players: [Player; 2], edit record: Record?) {
-  proved require storage.follows(record, saved_game.encode(history, players))
-  claim if succeeds { storage.follows(record, saved_game.encode(history, players)) }
-  claim (record is none) == (old record is none)
-
+pub fn run(edit kept: KeptGame) {
   var input = io.stdin()
-  Console.print("{report.rules}\n\n{report.seed_line(history)}\n")
-  Console.print("{report.position(history.game)}\n")
-  while not history.game.is_over() {
-    invariant storage.follows(record, saved_game.encode(history, players))
-    invariant (record is none) == (old record is none)
-
-    mason = history.game.mover
-    player = players[Int(mason)]
+  Console.print("{report.rules}\n\n{report.seed_line(kept.history)}\n")
+  Console.print("{report.position(kept.history.game)}\n")
+  while not kept.history.game.is_over() {
+    mason = kept.history.game.mover
+    player = kept.players[Int(mason)]
     action: Action = if player is :human {
-      ask(history, players, edit record, edit input)
+      ask(edit kept, edit input)
     } else {
-      :play(reply(history, player))
+      :play(reply(kept.history, player))
     }
 
-    announcement = match action {
+    // A move is recorded before it's announced, so that Ctrl-C can't lose one that was seen.
+    match action {
       :play(move) => {
-        history.play(move)
-        report.event(mason, move, history.game)
+        kept.play(move)
+        Console.print(report.event(mason, move, kept.history.game))
       }
       :take_back(at) => {
-        step = history.steps[at]
-        history.take_back(at)
-        report.taking_back(step)
+        announcement = report.taking_back(kept.history.steps[at])
+        kept.take_back(at)
+        Console.print(announcement)
       }
       :quit => {
         Console.print("{mason.title} puts down the trowel, and the wall is left unfinished.")
@@ -49,20 +42,15 @@ pub fn run(edit history: History, players: [Player; 2], edit record: Record?) {
       }
     }
 
-    // This comes first, so that Ctrl-C can't lose a move that the players have seen.
-    if edit record is some(kept) {
-      kept.record_move(saved_game.encode(history, players), history.game.is_over())
-    }
-
-    Console.print(announcement)
-    match history.game.phase {
-      :laying => Console.print("\n{report.position(history.game)}\n")
-      :first_catch => Console.print("\n{report.drawing(history.game)}\n")
+    game = kept.history.game
+    match game.phase {
+      :laying => Console.print("\n{report.position(game)}\n")
+      :first_catch => Console.print("\n{report.drawing(game)}\n")
       :second_catch => {}
     }
   }
 
-  Console.print(report.ending(history.game))
+  Console.print(report.ending(kept.history.game))
 }
 
 fn think(game: Game, player: Player, edit rng: random.Rng) -> Move {
@@ -102,11 +90,11 @@ spec fn is_lay_by_person(step: Step, players: [Player; 2]) -> Bool {
 }
 
 // Returns what to tell the player.
-fn save(name: Str, history: History, players: [Player; 2], edit record: Record?) -> Text {
-  storage.save(name, history, players, edit record) catch e {
+fn save(edit kept: KeptGame, name: Str) -> Text {
+  kept.save(name) catch e {
     return match e {
       storage.OtherFile(other) =>
-        "Won't replace {name}: {describe(other, history)}. Try another name."
+        "Won't replace {name}: {describe(other, kept.history)}. Try another name."
       io.Error(error) => "Can't save to {error}."
     }
   }
@@ -120,18 +108,14 @@ table describe(other: storage.OtherFile, history: History) -> Text {
 }
 
 // Asks until it gets an action that's allowed. The end of the input counts as quitting.
-fn ask(
-  history: History,
-  players: [Player; 2],
-  edit record: Record?,
-  edit input: io.Reader,
-) -> Action {
-  claim if succeeds and result is :play(move) { history.game.refusal(move) is none }
-  claim if succeeds and result is :take_back(at) { lay_to_undo(history.steps, players) == at }
-  claim (record is none) == (old record is none)
+fn ask(edit kept: KeptGame, edit input: io.Reader) -> Action {
+  claim if succeeds and result is :play(move) { kept.history.game.refusal(move) is none }
+  claim if succeeds and result is :take_back(at) {
+    lay_to_undo(kept.history.steps, kept.players) == at
+  }
 
-  game = history.game
   loop {
+    game = kept.history.game
     Console.print(report.prompt(game))
     line = input.read_line() else return :quit
     command = commands.parse(line) catch mistake {
@@ -144,10 +128,10 @@ fn ask(
         Console.print(report.refusal(reason))
       :play(move) => return :play(move)
       :preview(move) => Console.print(report.preview(move, game.after(move)))
-      :moves => Console.print(report.moves(history.steps))
-      :undo if lay_to_undo(history.steps, players) is some(at) => return :take_back(at)
+      :moves => Console.print(report.moves(kept.history.steps))
+      :undo if lay_to_undo(kept.history.steps, kept.players) is some(at) => return :take_back(at)
       :undo => Console.print("There's nothing to take back.")
-      :save(name) => Console.print(save(name, history, players, edit record))
+      :save(name) => Console.print(save(edit kept, name))
       :hint => Console.print("A master would play: {commands.spell(hint(game))}")
       :help => Console.print("{report.rules}\n\n{report.position(game)}\n")
       :quit => return :quit

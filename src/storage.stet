@@ -1,55 +1,48 @@
-// Keeps saved games in files, without harming any other file.
+// Keeps a game in files, without harming any other file.
 import io
 import system
 import ./history { History }
 import ./players { Player }
+import ./referee { Move }
 import ./saved_game
 
-part recording
+part recording, saving
 
-pub type OtherFile = not_a_game | not_this_game
-
-// Writes a saved game to the file that a player named at the prompt, which may be the record's.
-pub fn save(name: Str, history: History, players: [Player; 2], edit record: Record?) {
-  claim before io.save(replaced, _, _) { last refusal_to_replace(replaced, history) returned none }
-  claim identical(record, old record) or follows(record, saved_game.encode(history, players))
-  claim (record is none) == (old record is none)
-
-  // The player is the one who runs the program, and may keep a game anywhere.
-  path = system.any_path(system.decode_file_name(name))
-  is_new = not io.exists(path)
-  if not is_new and refusal_to_replace(path, history) is some(reason) { fail reason }
-
-  text = saved_game.encode(history, players)
-  (if is_new { io.save_new(path, text) } else { io.save(path, text) }) catch e {
-    if edit record is some(kept) and kept.is_at(path) { kept.note_failed_write(text) }
-    fail e
+// The game that's being played. Each move and undo goes through here, so none can miss the record.
+pub type KeptGame {
+  pub readonly history: History,
+  pub readonly players: [Player; 2],  // These are Ash's and then Ivy's.
+  pub readonly is_recorded: Bool = false,
+  record: Record? = none,
+}
+  // Either the record has the game as it stands, or it's known to be behind.
+  claim if @record is some(record) {
+    record.is_behind or record.written == saved_game.encode(@history, @players)
   }
+  // A record is never dropped, or a game could exit with 0 though it had missed a move. Only
+  // `start_record` sets `is_recorded`, so no other function has to claim that it keeps the record.
+  claim @is_recorded == (@record is not none)
 
-  if edit record is some(kept) and kept.is_at(path) { kept.note_write(text) }
+pub fn KeptGame.new(take history: History, players: [Player; 2]) -> KeptGame {
+  KeptGame { history, players }
 }
 
-// This leaves room for a byte-order mark and a Windows line end.
-const max_first_line_bytes = "\u{feff}{saved_game.first_line}\r\n".size
+pub fn KeptGame.play(edit self, move: Move) {
+  proved require @history.game.refusal(move) is none
 
-// Returns why this game can't be saved over a file, or none if it can.
-fn refusal_to_replace(path: Path, history: History) -> OtherFile? {
-  // Reading a pipe or a terminal could wait forever.
-  if io.stat(path)?.kind != :file { return :not_a_game }
-
-  var reader = io.reader(path)
-  first = reader.read_line(max_first_line_bytes) catch io.Error { reason: :too_large, .. } {
-    return :not_a_game
-  }
-
-  if first != saved_game.first_line.bytes { return :not_a_game }
-
-  // As in a resume, the seed line is the next that isn't blank.
-  while reader.read_line() is some(bytes) {
-    line = bytes.utf8_lossy()
-    if line.is_blank() { continue }
-    return if saved_game.is_seed_line_of(line, history) { none } else { :not_this_game }
-  }
-
-  :not_this_game
+  @fall_behind()
+  @history.play(move)
+  @catch_up(if @history.game.is_over() { :last_move } else { :move })
 }
+
+// Takes back the move at this position, and all that followed it.
+pub fn KeptGame.take_back(edit self, at: Size) {
+  proved require at < @history.steps.size
+
+  @fall_behind()
+  @history.take_back(at)
+  @catch_up(:move)
+}
+
+// What a save or a record writes.
+fn KeptGame.text(self) -> Text { saved_game.encode(@history, @players) }
