@@ -15,11 +15,53 @@ import ./report
 
 fn with_program(scene: fn()) { scenarios.run(main, autostart: false, scene) }
 
-// Two people play, and the supply begins +3 +3 -3 -2 -4 +2.
-fn transcript(input: Str, options: Str = "") -> Text {
-  outcome = run_command("--seed 20 --ivy human {options}", input: input)
+// Returns what's printed by a run that goes well.
+fn output_of(arguments: Str, input: Str = "") -> Text {
+  outcome = run_command(arguments, input: input)
   expect outcome.exit_code == 0 and outcome.stderr == ""
   outcome.stdout
+}
+
+// Two people play, and the supply begins +3 +3 -3 -2 -4 +2.
+fn transcript(input: Str, options: Str = "") -> Text {
+  output_of("--seed 20 --ivy human {options}", input)
+}
+
+fn resumed(input: Str, options: Str = "") -> Text { output_of("--resume g.txt {options}", input) }
+
+// After these moves in `transcript`'s game, Ivy is asked to catch.
+const to_second_catch = "-3 a1\n+3 c1 a1\n+3 b2 a1\ncatch +3\n"
+
+// A file of `transcript`'s game begins with this, or with the second if it has six pieces.
+const heading = "bricks 1\nseed 20\nash human\nivy human\n"
+const heading_of_six = "bricks 1\nseed 20 pieces 6\nash human\nivy human\n"
+
+// Returns the lines that tell of a move.
+fn announcements(output: Str) -> List<Str> {
+  output.lines().filter(line => line.words().get(1) is some("lays" | "catches" | "lets"))
+}
+
+// Returns once the game is waiting for its first line.
+fn start_game(arguments: Str) -> HostProcess {
+  game = start_command(arguments)
+  expect becomes_true(1s, () => game.stdout().ends_with(":\n"))
+  game
+}
+
+// Starts `transcript`'s game with a record in d/g, which fails while d has another name.
+fn start_game_in_folder(options: Str = "") -> HostProcess {
+  main_host().run_function(() => io.make_folders("d"))
+  start_game("--seed 20 --ivy human --record d/g {options}")
+}
+
+fn rename_folder(from: Path, to: Path) { main_host().run_function(() => io.rename(from, to)) }
+
+// Types a line, and returns what the game then adds to standard error.
+fn warning_after(game: HostProcess, line: Str) -> Text {
+  (printed, warned) = (game.stdout().size, game.stderr().size)
+  game.type_text("{line}\n")
+  expect becomes_true(1s, () => game.stdout().size > printed)
+  game.stderr()[warned..]
 }
 
 test "one brick tears a section away, and both masons may catch" with scenarios {
@@ -133,8 +175,6 @@ fn opening(seat: Mason, turns: Int) -> (Text, Text) {
   (typed, announced)
 }
 
-fn is_announcement(line: Str) -> Bool { line.words().get(1) is some("lays" | "catches" | "lets") }
-
 test "each strength searches as far as it should, from either seat" with scenarios {
   set_time_limit(120s)
   seat = each(Mason.all)
@@ -148,7 +188,7 @@ test "each strength searches as far as it should, from either seat" with scenari
   with_program(() => {
     players = "--{seat.name} {level} --{seat.rival().name} human"
     output = run_command("--seed 7 {players}", input: typed).stdout
-    expect output.lines().filter(line => is_announcement(line)) == announced.lines()
+    expect announcements(output) == announced.lines()
   })
 }
 
@@ -156,7 +196,7 @@ test "Ivy is a journeyman by default" with scenarios {
   (typed, announced) = opening(:ivy, 2)
   with_program(() => {
     output = run_command("--seed 7", input: typed).stdout
-    expect output.lines().filter(line => is_announcement(line)) == announced.lines()
+    expect announcements(output) == announced.lines()
   })
 }
 
@@ -217,9 +257,6 @@ test "a wrong option is refused" with scenarios {
   arguments = each("--seed many", "--ivy wizard", "--resume", "--resume g.txt --seed 20")
   with_program(() => { expect run_command(arguments).exit_code == 2 })
 }
-
-// After these moves in `transcript`'s game, Ivy is asked to catch.
-const to_second_catch = "-3 a1\n+3 c1 a1\n+3 b2 a1\ncatch +3\n"
 
 test "the list has each move that stands, with its number and its mason" with scenarios {
   with_program(() => {
@@ -289,8 +326,6 @@ test "a lay of the computer's isn't taken back by itself" with scenarios {
     expect output.contains("):\n1. Ash ")
   })
 }
-
-const heading = "bricks 1\nseed 20\nash human\nivy human\n"
 
 test "a game is saved between two catches" with scenarios {
   with_program(() => {
@@ -487,19 +522,12 @@ test "a save to a full disk says so, and leaves the earlier file" with scenarios
   })
 }
 
-// Resumes from g.txt.
-fn resumed(input: Str, options: Str = "") -> Text {
-  outcome = run_command("--resume g.txt {options}", input: input)
-  expect outcome.exit_code == 0 and outcome.stderr == ""
-  outcome.stdout
-}
-
 test "a game resumes between two catches, without its earlier moves being told" with scenarios {
   with_program(() => {
     _ = transcript("{to_second_catch}SAVE My Game.txt\n")
     output = run_command(`--resume "My Game.txt"`, input: "moves\ncatch -3\n").stdout
     expect output.starts_with(report.rules) and output.contains("↑")
-    expect output.lines().filter(line => is_announcement(line)) == ["Ivy catches a -3."]
+    expect announcements(output) == ["Ivy catches a -3."]
     expect output.contains("4. Ash catch +3\nIvy, catch one of -3 +3 (")
     expect output.contains("""
       Ash    0 points, holding +3
@@ -548,8 +576,7 @@ test "a seat that's given to the computer is saved so, and undo passes over it" 
   with_program(() => {
     write_file("g.txt", "{heading}{to_second_catch}")
     output = resumed("save h.txt\nundo\nundo\nmoves\n", "--ivy master")
-    [caught, laid] =
-      output.lines().filter(line => is_announcement(line)) else panic("not two moves")
+    [caught, laid] = announcements(output) else panic("not two moves")
     expect caught.starts_with("Ivy catches") and laid.starts_with("Ivy lays")
     expect read_file("h.txt")?.starts_with("bricks 1\nseed 20\nash human\nivy master\n") == true
     expect output.lines().filter(line => line.contains(" takes back "))
@@ -609,32 +636,35 @@ test "a file that can't be read is named" with scenarios {
   })
 }
 
-test "a whole game is recorded, and plays out the same from wherever it's cut" with scenarios {
+test "a whole game is recorded, and plays out the same from wherever it's cut, but no further"
+    with scenarios {
   set_time_limit(120s)
+  arguments = "--seed 7 --ash apprentice --record g.txt {each("", "--pieces 8")}"
   with_program(() => {
-    played = run_command("--seed 7 --ash apprentice --record g.txt")
-    expect played.exit_code == 0
+    played = output_of(arguments)
     whole = read_file("g.txt") else panic("nothing was recorded")
     lines = whole.lines()
-    expect lines.size == 4 + played.stdout.lines().count(line => is_announcement(line))
+    expect lines.size == 4 + announcements(played).size
 
-    expect run_command("--seed 7 --ash apprentice --record g.txt").exit_code == 1
+    expect run_command(arguments).exit_code == 1
     expect read_file("g.txt") == whole
 
     for cut in 4..=lines.size {
-      write_file("h.txt", lines[..cut].join("\n"))
-      expect run_command("--resume h.txt --record h.txt").exit_code == 0
-      expect read_file("h.txt") == whole
+      write_file("g.txt", lines[..cut].join("\n"))
+      _ = resumed("", "--record g.txt")
+      expect read_file("g.txt") == whole
     }
 
     last = saved_game.decode(whole).0.game
     ending = "\n{report.position(last)}\n\n{report.ending(last)}\n"
-    expect played.stdout.contains(ending) and resumed("").contains(ending)
+    expect played.contains(ending) and resumed("").contains(ending)
 
-    write_file("g.txt", "{whole}pass\n")
-    overlong = run_command("--resume g.txt")
-    expect overlong.exit_code == 1
-    expect overlong.stderr == "bricks: g.txt, line {lines.size + 1}: The game is over.\n"
+    for extra in ["pass", "-2 a1"] {
+      write_file("g.txt", "{whole}{extra}\n")
+      overlong = run_command("--resume g.txt")
+      expect overlong.exit_code == 1
+      expect overlong.stderr == "bricks: g.txt, line {lines.size + 1}: The game is over.\n"
+    }
   })
 }
 
@@ -671,46 +701,25 @@ test "a seat that's changed on resuming is recorded before any move" with scenar
   })
 }
 
-fn type_until(game: HostProcess, line: Str, answer: Str) {
-  game.type_text("{line}\n")
-  expect becomes_true(1s, () => game.stdout().contains(answer))
-}
-
 test "a record follows each move and undo, and catches up after a failure" with scenarios {
   with_program(() => {
-    game = start_command("--seed 20 --ivy human --record g.txt")
-    type_until(game, "moves", "No moves yet.")
+    game = start_game("--seed 20 --ivy human --record g.txt")
+    expect warning_after(game, "moves") == "" and game.stdout().contains("No moves yet.")
     expect read_file("g.txt") == heading
 
     main_host().edit_disk(disk => { disk.free_bytes = 0 })
-    type_until(game, "-3 a1", "Ivy, lay")
-    expect game.stderr().starts_with("bricks: can't record to \"g.txt\": ")
-    expect read_file("g.txt") == heading
+    expect warning_after(game, "-3 a1").starts_with("bricks: can't record to \"g.txt\": ")
+    expect game.stdout().contains("Ivy, lay") and read_file("g.txt") == heading
 
     main_host().edit_disk(disk => { disk.free_bytes = 1_000_000 })
-    type_until(game, "+3 c1 a1", "Ivy lays")
+    expect warning_after(game, "+3 c1 a1") == "" and game.stdout().contains("Ivy lays")
     expect read_file("g.txt") == "{heading}-3 a1\n+3 c1 a1\n"
 
-    type_until(game, "undo", "Ivy takes back")
+    expect warning_after(game, "undo") == "" and game.stdout().contains("Ivy takes back")
     game.signal(:int)
     expect game.wait_for_exit(1s) is not none
     expect read_file("g.txt") == "{heading}-3 a1\n" and game.stderr().lines().size == 1
   })
-}
-
-// Types a line, and returns what the game then adds to standard error.
-fn warning_after(game: HostProcess, line: Str) -> Text {
-  (printed, warned) = (game.stdout().size, game.stderr().size)
-  game.type_text("{line}\n")
-  expect becomes_true(1s, () => game.stdout().size > printed)
-  game.stderr()[warned..]
-}
-
-// Returns once the game is waiting for its first line.
-fn start_game(arguments: Str) -> HostProcess {
-  game = start_command(arguments)
-  expect becomes_true(1s, () => game.stdout().ends_with(":\n"))
-  game
 }
 
 const changed_warning = "bricks: g has changed, so the move wasn't recorded.\n"
@@ -743,13 +752,6 @@ test "of two games that record in one file, the first to move keeps it" with sce
     expect warning_after(first, "-2 e1") == ""
     expect read_file("g") == "{heading}-3 a1\n+3 c1 a1\n-2 e1\n"
   })
-}
-
-fn rename_folder(from: Path, to: Path) { main_host().run_function(() => io.rename(from, to)) }
-
-fn start_game_in_folder(options: Str = "") -> HostProcess {
-  main_host().run_function(() => io.make_folders("d"))
-  start_game("--seed 20 --ivy human --record d/g {options}")
 }
 
 // Returns a game whose first move wasn't recorded, because its folder was away.
@@ -948,8 +950,8 @@ test "a record writes just when it may, and exits with 0 just if it has the last
     game = start_game_in_folder("--pieces 6")
     var model = RecordModel {
       history: History.new(20, 6),
-      file: short_heading,
-      ours: short_heading,
+      file: heading_of_six,
+      ours: heading_of_six,
     }
 
     for happening in happenings {
@@ -1094,12 +1096,10 @@ test "a fresh short game's closing line repeats it" with scenarios {
   })
 }
 
-const short_heading = "bricks 1\nseed 20 pieces 6\nash human\nivy human\n"
-
 test "a short game stays short when it's saved, resumed and taken back" with scenarios {
   with_program(() => {
     _ = transcript("save g.txt\n{to_second_catch}save g.txt\n", "--pieces 6")
-    expect read_file("g.txt") == "{short_heading}{to_second_catch}"
+    expect read_file("g.txt") == "{heading_of_six}{to_second_catch}"
 
     output = resumed(rest_of_six)
     expect output.contains("\nSeed 20, with 6 pieces.\n")
@@ -1108,24 +1108,6 @@ test "a short game stays short when it's saved, resumed and taken back" with sce
     )
     expect resumed("undo\nundo\nundo\nsave g.txt\n")
       .contains("Sky    0 pieces\nOffer  +3 +3 -3\nThen   -2 -4 +2\n\n")
-    expect read_file("g.txt") == short_heading
-  })
-}
-
-test "a short game's record plays out the same from wherever it's cut, and no further"
-    with scenarios {
-  with_program(() => {
-    expect run_command("--seed 7 --ash apprentice --pieces 8 --record g.txt").exit_code == 0
-    whole = read_file("g.txt") else panic("nothing was recorded")
-    lines = whole.lines()
-    for cut in 4..=lines.size {
-      write_file("g.txt", lines[..cut].join("\n"))
-      _ = resumed("", "--record g.txt")
-      expect read_file("g.txt") == whole
-    }
-
-    write_file("g.txt", "{whole}-2 a1\n")
-    expect run_command("--resume g.txt").stderr
-      == "bricks: g.txt, line {lines.size + 1}: The game is over.\n"
+    expect read_file("g.txt") == heading_of_six
   })
 }
