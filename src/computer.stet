@@ -12,7 +12,7 @@ import ./wall { max_score }
 const unbounded = Int.max_value()
 
 type Bound = Int where -unbounded <= it <= unbounded
-type Turns = Int where it >= 1
+pub type Turns = Int where it >= 1
 
 // Looks ahead until `turns` more pieces have been laid. Returns none if the game is over.
 pub fn choose(game: Game, turns: Turns, edit rng: random.Rng) -> Move? {

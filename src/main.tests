@@ -1,6 +1,5 @@
 // Helpers for the tests in end_to_end/, which run the real main on a simulated machine. That folder
-// has a file for each subject, and a helper that only one of them needs goes at the top of that
-// one.
+// has a file for each subject. A helper that only one subject needs goes at the top of its file.
 import server/scenarios { HostProcess, becomes_true, main_host, run_command, start_command }
 
 pub fn with_program(scene: fn()) { scenarios.run(main, autostart: false, scene) }

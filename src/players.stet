@@ -1,9 +1,12 @@
 // Who can sit in a mason's seat.
+import ./computer { Turns }
 
-// `lookahead` is how many turns the computer searches, to move for this player or give them a hint.
-pub table Player | lookahead: Int {
-  human          | 4
+pub const master_lookahead = 4
+
+// `lookahead` is how many turns the computer searches to move for this player. A person is asked.
+pub table Player | lookahead: Turns? {
+  human          | none
   apprentice     | 1
   journeyman     | 2
-  master         | 4
+  master         | master_lookahead
 }

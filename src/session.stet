@@ -1,11 +1,10 @@
 // Runs a game at the terminal, a line at a time.
 import io
-import random
 import ./commands
-import ./computer
-import ./history { History, Step, have_same_moves }
+import ./history { History, Step }
 import ./players { Player }
-import ./referee { Game, Move }
+import ./referee { Move }
+import ./replies
 import ./report
 import ./saved_game
 import ./storage { KeptGame }
@@ -18,11 +17,10 @@ pub fn run(edit kept: KeptGame) {
   Console.print("{report.position(kept.history.game)}\n")
   while not kept.history.game.is_over() {
     mason = kept.history.game.mover
-    player = kept.players[Int(mason)]
-    action: Action = if player is :human {
-      ask(edit kept, edit input)
+    action: Action = if kept.players[Int(mason)].lookahead is some(turns) {
+      :play(replies.reply(kept.history, turns))
     } else {
-      :play(reply(kept.history, player))
+      ask(edit kept, edit input)
     }
 
     // A move is recorded before it's announced, so that Ctrl-C can't lose one that was seen.
@@ -51,28 +49,6 @@ pub fn run(edit kept: KeptGame) {
   }
 
   Console.print(report.ending(kept.history.game))
-}
-
-fn think(game: Game, player: Player, edit rng: random.Rng) -> Move {
-  computer.choose(game, player.lookahead, edit rng) else panic("a game that isn't over has a move")
-}
-
-// Each move has a generator of its own, so that a reply doesn't depend on the searches before it.
-fn reply(history: History, player: Player) -> Move {
-  var rng = random.stream(history.seed, history.steps.size)
-  think(history.game, player, edit rng)
-}
-
-pub proof fn moves_decide_reply(a: History, b: History, player: Player) {
-  require have_same_moves(a, b)
-  claim if reply(a, player) returns first and reply(b, player) returns second { first == second }
-
-  history.moves_decide_game(a, b)
-}
-
-fn hint(game: Game) -> Move {
-  var rng = random.new(0)
-  think(game, :human, edit rng)
 }
 
 // Finds the latest lay by a mason whom a person now plays.
@@ -132,7 +108,7 @@ fn ask(edit kept: KeptGame, edit input: io.Reader) -> Action {
       :undo if lay_to_undo(kept.history.steps, kept.players) is some(at) => return :take_back(at)
       :undo => Console.print("There's nothing to take back.")
       :save(name) => Console.print(save(edit kept, name))
-      :hint => Console.print("A master would play: {commands.spell(hint(game))}")
+      :hint => Console.print("A master would play: {commands.spell(replies.hint(game))}")
       :help => Console.print("{report.rules}\n\n{report.position(game)}\n")
       :quit => return :quit
     }
