@@ -1,13 +1,13 @@
 // Runs a game at the terminal, a line at a time.
 import io
 import ./commands
-import ./history { History, Step }
-import ./players { Player }
+import ./history { History }
 import ./referee { Move }
 import ./replies
 import ./report
 import ./saved_game
 import ./storage { KeptGame }
+import ./undo { lay_to_undo }
 
 type Action = play(Move) | take_back(at: Size) | quit
 
@@ -49,20 +49,6 @@ pub fn run(edit kept: KeptGame) {
   }
 
   Console.print(report.ending(kept.history.game))
-}
-
-// Finds the latest lay by a mason whom a person now plays.
-fn lay_to_undo(steps: [Step], players: [Player; 2]) -> Size? {
-  claim if result is some(at) { at < steps.size and is_lay_by_person(steps[at], players) }
-  claim every later, step in steps {
-    if is_lay_by_person(step, players) { result is some(at) and later <= at }
-  }
-
-  steps.find_last_where(step => step.move is :lay(_) and players[Int(step.game.mover)] is :human)
-}
-
-spec fn is_lay_by_person(step: Step, players: [Player; 2]) -> Bool {
-  step.move is :lay(_) and players[if step.game.mover is :ash { 0 } else { 1 }] is :human
 }
 
 // Returns what to tell the player.
