@@ -1,10 +1,14 @@
-// All that the players are told about a game.
+// Puts a game, and the answer to each command, into words. A mistyped line's message is in
+// src/commands.stet, a misplaced piece's in src/wall.stet, and a record's in src/recording.stet.
+import io
 import ./commands
 import ./history { History, Step }
 import ./picture
 import ./pieces { Mason, Piece }
 import ./places
 import ./referee { Game, Lay, Move, Refusal }
+import ./saved_game
+import ./storage { OtherFile }
 import ./wall { Block, worth }
 
 pub const rules = """
@@ -123,6 +127,10 @@ pub fn preview(move: Move, after: Game) -> Text {
   "That would launch {after.rising.map(block => places.name(block.place)).join(" ")}, leaving {scores}."
 }
 
+pub fn hint(move: Move) -> Text { "A master would play: {commands.spell(move)}" }
+
+pub const nothing_to_undo = "There's nothing to take back."
+
 pub fn taking_back(step: Step) -> Text {
   "{step.game.mover.title} takes back {commands.spell(step.move)}."
 }
@@ -136,6 +144,19 @@ pub fn moves(steps: [Step]) -> Text {
   }
 
   lines.join("\n")
+}
+
+pub fn saved(name: Str) -> Text { "Saved the game in {name}." }
+
+pub fn save_failed(error: io.Error) -> Text { "Can't save to {error}." }
+
+pub fn save_refused(name: Str, other: OtherFile, history: History) -> Text {
+  reason = match other {
+    :not_a_game => "it isn't a saved game whose first line is \"{saved_game.first_line}\""
+    :not_this_game => "it doesn't have this game's line \"{saved_game.seed_line(history)}\""
+  }
+
+  "Won't replace {name}: {reason}. Try another name."
 }
 
 pub fn prompt(game: Game) -> Text {
@@ -160,6 +181,10 @@ pub fn refusal(reason: Refusal) -> Str {
     :hand_is_resting => "Your last piece came from your hand, so take this one from the offer."
     :flawed(flaw) => flaw.message
   }
+}
+
+pub fn quitting(mason: Mason) -> Text {
+  "{mason.title} puts down the trowel, and the wall is left unfinished."
 }
 
 pub fn ending(game: Game) -> Text {

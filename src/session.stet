@@ -1,11 +1,9 @@
 // Runs a game at the terminal, a line at a time.
 import io
 import ./commands
-import ./history { History }
 import ./referee { Move }
 import ./replies
 import ./report
-import ./saved_game
 import ./storage { KeptGame }
 import ./undo { lay_to_undo }
 
@@ -35,7 +33,7 @@ pub fn run(edit kept: KeptGame) {
         Console.print(announcement)
       }
       :quit => {
-        Console.print("{mason.title} puts down the trowel, and the wall is left unfinished.")
+        Console.print(report.quitting(mason))
         return
       }
     }
@@ -49,24 +47,6 @@ pub fn run(edit kept: KeptGame) {
   }
 
   Console.print(report.ending(kept.history.game))
-}
-
-// Returns what to tell the player.
-fn save(edit kept: KeptGame, name: Str) -> Text {
-  kept.save(name) catch e {
-    return match e {
-      storage.OtherFile(other) =>
-        "Won't replace {name}: {describe(other, kept.history)}. Try another name."
-      io.Error(error) => "Can't save to {error}."
-    }
-  }
-
-  "Saved the game in {name}."
-}
-
-table describe(other: storage.OtherFile, history: History) -> Text {
-  :not_a_game    | _ => "it isn't a saved game whose first line is \"{saved_game.first_line}\""
-  :not_this_game | _ => "it doesn't have this game's line \"{saved_game.seed_line(history)}\""
 }
 
 // Asks until it gets an action that's allowed. The end of the input counts as quitting.
@@ -92,11 +72,23 @@ fn ask(edit kept: KeptGame, edit input: io.Reader) -> Action {
       :preview(move) => Console.print(report.preview(move, game.after(move)))
       :moves => Console.print(report.moves(kept.history.steps))
       :undo if lay_to_undo(kept.history.steps, kept.players) is some(at) => return :take_back(at)
-      :undo => Console.print("There's nothing to take back.")
+      :undo => Console.print(report.nothing_to_undo)
       :save(name) => Console.print(save(edit kept, name))
-      :hint => Console.print("A master would play: {commands.spell(replies.hint(game))}")
+      :hint => Console.print(report.hint(replies.hint(game)))
       :help => Console.print("{report.rules}\n\n{report.position(game)}\n")
       :quit => return :quit
     }
   }
+}
+
+// Returns what to tell the player.
+fn save(edit kept: KeptGame, name: Str) -> Text {
+  kept.save(name) catch e {
+    return match e {
+      storage.OtherFile(other) => report.save_refused(name, other, kept.history)
+      io.Error(error) => report.save_failed(error)
+    }
+  }
+
+  report.saved(name)
 }
