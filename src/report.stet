@@ -7,8 +7,7 @@ import ./picture
 import ./pieces { Mason, Piece }
 import ./places
 import ./referee { Game, Lay, Move, Refusal }
-import ./saved_game
-import ./storage { OtherFile }
+import ./saved_game { OtherFile }
 import ./wall { Block, worth }
 
 pub const rules = """

@@ -1,4 +1,5 @@
 // A game as plain text: a heading of four lines, and then a line for each move that stands.
+import io
 import ./commands
 import ./history { History }
 import ./pieces { Mason, PieceCount, fewest_pieces, set_size }
@@ -23,12 +24,6 @@ pub fn seed_line(history: History) -> Text {
   "seed {history.seed}{length}"
 }
 
-// Whether a file with this seed line would resume with this game's seed and number of pieces.
-pub fn is_seed_line_of(text: Str, history: History) -> Bool {
-  supply = read_supply(Line { number: 2, text }) catch _ { return false }
-  supply == (history.seed, history.piece_count)
-}
-
 type Line { number: Int, text: Str }
 
 fn Line.rejection(self, reason: Str) -> BadLine { BadLine { number: @number, reason } }
@@ -36,11 +31,14 @@ fn Line.rejection(self, reason: Str) -> BadLine { BadLine { number: @number, rea
 // Plays the moves again from the start. Fails at the first bad line.
 pub fn decode(text: Str) -> (History, [Player; 2]) {
   lines = numbered_lines(text)
-  if value_of("bricks", lines[0]) != "1" {
+  if not is_first_line(lines[0].text) {
     fail lines[0].rejection("A saved game begins with \"{first_line}\".")
   }
 
-  (seed, piece_count) = read_supply(lines[1])
+  (seed, piece_count) = parse_seed_line(lines[1].text) catch mistake {
+    fail lines[1].rejection(mistake.message)
+  }
+
   players = [read_player(:ash, lines[2]), read_player(:ivy, lines[3])]
 
   var history = History.new(seed, piece_count)
@@ -51,6 +49,32 @@ pub fn decode(text: Str) -> (History, [Player; 2]) {
   }
 
   (history, players)
+}
+
+pub type OtherFile = not_a_game | not_this_game
+
+// This leaves room for a byte-order mark and a Windows line end.
+const max_first_line_bytes = "\u{feff}{first_line}\r\n".size
+
+// Returns why a file's heading isn't this game's, or none if it is. It only reads to the seed line.
+pub fn heading_mismatch(take file: io.Reader, history: History) -> OtherFile? {
+  // This is stricter than `decode` on purpose, and allows no capitals, extra spaces or blank lines
+  // above. A file that passes will be replaced, so it has to begin just as `encode` begins one.
+  first = file.read_line(max_first_line_bytes) catch io.Error { reason: :too_large, .. } {
+    return :not_a_game
+  }
+
+  if first != first_line.bytes { return :not_a_game }
+
+  // As in `decode`, the seed line is the next that isn't blank.
+  while file.read_line() is some(bytes) {
+    line = bytes.utf8_lossy()
+    if line.is_blank() { continue }
+    found = parse_seed_line(line) catch _ { return :not_this_game }
+    return if found == (history.seed, history.piece_count) { none } else { :not_this_game }
+  }
+
+  :not_this_game
 }
 
 // Leaves out blank lines. A heading that's cut short is filled with empty ones, just past the end.
@@ -65,25 +89,26 @@ fn numbered_lines(text: Str) -> List<Line> {
   lines
 }
 
-// Reads a line such as "ash human".
-fn value_of(key: Str, line: Line) -> Text? {
-  lowered = line.text.lower_ascii()
-  [name, value] = lowered.words().list() else return none
-  if name == key { value } else { none }
+fn is_first_line(text: Str) -> Bool {
+  lowered = text.lower_ascii()
+  lowered.words().list() == first_line.words().list()
+}
+
+table SeedLineMistake | message: Str {
+  no_seed             | "Expected a seed, such as \"seed 20\"."
+  bad_piece_count     | "Expected from {fewest_pieces} to {set_size} pieces."
 }
 
 // Reads a line such as "seed 20", or "seed 20 pieces 6" for a short game.
-fn read_supply(line: Line) -> (Int, PieceCount) {
-  no_seed = line.rejection("Expected a seed, such as \"seed 20\".")
-  lowered = line.text.lower_ascii()
+fn parse_seed_line(text: Str) -> (Int, PieceCount) {
+  lowered = text.lower_ascii()
   words = lowered.words().list()
-  ["seed", digits, ..] = words else fail no_seed
-  seed = digits.to_int() else fail no_seed
+  ["seed", digits, ..] = words else fail SeedLineMistake.no_seed
+  seed = digits.to_int() else fail SeedLineMistake.no_seed
   piece_count = match words[2..] {
     [] => set_size
-    ["pieces", number] => parse_piece_count(number)
-      else fail line.rejection("Expected from {fewest_pieces} to {set_size} pieces.")
-    else => fail no_seed
+    ["pieces", number] => parse_piece_count(number) else fail SeedLineMistake.bad_piece_count
+    else => fail SeedLineMistake.no_seed
   }
 
   (seed, piece_count)
@@ -91,8 +116,12 @@ fn read_supply(line: Line) -> (Int, PieceCount) {
 
 fn parse_piece_count(word: Str) -> PieceCount? { PieceCount.of(try word.to_int()) }
 
+// Reads a line such as "ash human".
 fn read_player(mason: Mason, line: Line) -> Player {
-  if value_of(mason.name, line) is some(name) and Player.from_name(name) is some(player) {
+  lowered = line.text.lower_ascii()
+  if lowered.words().list() is [seat, name]
+      and seat == mason.name
+      and Player.from_name(name) is some(player) {
     return player
   }
 

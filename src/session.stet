@@ -4,6 +4,7 @@ import ./commands
 import ./referee { Move }
 import ./replies
 import ./report
+import ./saved_game
 import ./storage { KeptGame }
 import ./undo { lay_to_undo }
 
@@ -85,7 +86,7 @@ fn ask(edit kept: KeptGame, edit input: io.Reader) -> Action {
 fn save(edit kept: KeptGame, name: Str) -> Text {
   kept.save(name) catch e {
     return match e {
-      storage.OtherFile(other) => report.save_refused(name, other, kept.history)
+      saved_game.OtherFile(other) => report.save_refused(name, other, kept.history)
       io.Error(error) => report.save_failed(error)
     }
   }

@@ -4,7 +4,7 @@ import system
 import ./history { History }
 import ./players { Player }
 import ./referee { Move }
-import ./saved_game
+import ./saved_game { OtherFile }
 
 part recording, saving
 
