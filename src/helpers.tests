@@ -3,7 +3,7 @@ import ./pieces { Mason, Piece }
 import ./places { Place }
 import ./wall { Block, Wall }
 
-pub fn place_named(name: Str) -> Place { places.parse(name) else panic("no such place") }
+fn place_named(name: Str) -> Place { places.parse(name) else panic("no such place") }
 
 pub fn piece_named(label: Str) -> Piece { Piece.parse(label) else panic("no such piece") }
 

@@ -1,5 +1,5 @@
 import ./commands
-import ./helpers { piece_named, place_named }
+import ./helpers { piece_named }
 import ./places
 import ./report
 
@@ -14,59 +14,55 @@ pub fn game_with(labels: Str) -> Game {
   game
 }
 
-// Reads a move such as "+3 c1 a1".
-fn lay_of(text: Str, source: Source = :supply) -> Move {
-  words = text.words().list()
-  mortar = words.get(2).map(name => place_named(name))
-  :lay(Lay { source, piece: piece_named(words[0]), place: place_named(words[1]), mortar })
-}
-
-fn Game.play_all(edit self, moves: [Move]) {
-  for move in moves {
-    expect @refusal(move) is none
-    self = @after(move)
-  }
-}
-
+// Reads a move as a player would type it, such as "+3 c1 a1" or "pass".
 pub fn move_of(line: Str) -> Move {
   command = commands.parse(line) catch _ { panic("not a command") }
   :play(move) = command else panic("not a move")
   move
 }
 
+// Plays moves that are separated by commas.
+fn Game.play_all(edit self, moves: Str) {
+  for line in moves.split(',') {
+    move = move_of(line)
+    expect @refusal(move) is none
+    self = @after(move)
+  }
+}
+
 // Returns the game with this supply, after moves that are separated by commas.
 pub fn game_after(supply: Str, moves: Str) -> Game {
   var game = game_with(supply)
-  game.play_all(moves.split(',').map(line => move_of(line)))
+  game.play_all(moves)
   game
 }
 
 test "the first three pieces are on offer, and on bare ground so is the first stone" {
   var game = game_with("+1 +2 +1 +3 -4 -2")
-  expect game.refusal(lay_of("-2 a1")) == :not_on_offer
-  game.play_all([lay_of("-4 a1")])
-  expect game.refusal(lay_of(each("-2 c1", "+3 c1 a1"))) == :not_on_offer
-  expect game.refusal(lay_of("+2 c1")) == :flawed(:loose_brick)
-  expect game.refusal(lay_of("+2 c1 a1", :hand)) == :not_in_hand
-  game.play_all([lay_of("+2 c1 a1")])
-  expect game.refusal(lay_of("+3 e1 c1")) is none
+  expect game.refusal(move_of("-2 a1")) == :not_on_offer
+  game.play_all("-4 a1")
+  expect game.refusal(move_of(each("-2 c1", "+3 c1 a1"))) == :not_on_offer
+  expect game.refusal(move_of("+2 c1")) == :flawed(:loose_brick)
+  expect game.refusal(move_of("hand +2 c1 a1")) == :not_in_hand
+  game.play_all("+2 c1 a1")
+  expect game.refusal(move_of("+3 e1 c1")) is none
 }
 
 test "each mason may catch one piece of a section, and the rest is lost" {
   var game = game_with("-4 +1 +2 +3 -2 -2")
   lost_before = game.sky.size
-  game.play_all([lay_of("-4 a1"), lay_of("+1 c1 a1"), lay_of("+2 b2 a1")])
+  game.play_all("-4 a1, +1 c1 a1, +2 b2 a1")
   expect game.lead(:ash) == 2
-  expect game.refusal(:grab(:weak_brick)) == :nothing_to_catch
+  expect game.refusal(move_of("catch +1")) == :nothing_to_catch
 
-  game.play_all([lay_of("+3 a3 b2")])
+  game.play_all("+3 a3 b2")
   expect game.wall.is_bare() and game.rising.size == 4 and game.mover == :ivy
-  expect game.refusal(lay_of("-2 a1")) == :must_catch_first
-  game.play_all([:grab(:strong_brick)])
-  expect game.refusal(:grab(:strong_brick)) == :not_rising
-  game.play_all([:let_go])
+  expect game.refusal(move_of("-2 a1")) == :must_catch_first
+  game.play_all("catch +3")
+  expect game.refusal(move_of("catch +3")) == :not_rising
+  game.play_all("pass")
 
-  expect game.refusal(:grab(:weak_brick)) == :nothing_to_catch
+  expect game.refusal(move_of("catch +1")) == :nothing_to_catch
   expect game.hand(:ivy).pieces == [:strong_brick] and game.hand(:ash).pieces.is_empty()
   expect game.sky[lost_before..] == [:heavy_stone, :weak_brick, :middle_brick]
   expect game.mover == :ash and game.lead(:ash) == 0
@@ -74,34 +70,26 @@ test "each mason may catch one piece of a section, and the rest is lost" {
 
 test "a mason can't lay from their hand twice running" {
   var game = game_with("-2 +3 -2 +3 -4 -4 -4 -3")
-  for _ in 0..2 {
-    game.play_all([lay_of("-2 a1"), lay_of("+3 c1 a1"), :grab(:strong_brick), :grab(:light_stone)])
-  }
+  for _ in 0..2 { game.play_all("-2 a1, +3 c1 a1, catch +3, catch -2") }
 
-  game.play_all([lay_of("-2 a1", :hand), lay_of("-4 c1")])
-  expect game.refusal(lay_of("-2 e1", :hand)) == :hand_is_resting
-  game.play_all([lay_of("-4 e1"), lay_of("-4 g1"), lay_of("-2 i1", :hand)])
+  game.play_all("hand -2 a1, -4 c1")
+  expect game.refusal(move_of("hand -2 e1")) == :hand_is_resting
+  game.play_all("-4 e1, -4 g1, hand -2 i1")
 }
 
 test "the game ends with the supply, after any catches" {
   var game = game_with("-4 -2 +3")
-  game.play_all([
-    lay_of("-4 i1"),
-    lay_of("-2 a1"),
-    lay_of("+3 c1 a1"),
-    :grab(:light_stone),
-    :let_go,
-  ])
+  game.play_all("-4 i1, -2 a1, +3 c1 a1, catch -2, pass")
   expect game.is_over() and game.lead(:ash) == 1
-  expect game.refusal(lay_of("-2 a1", :hand)) == :game_over
+  expect game.refusal(move_of("hand -2 a1")) == :game_over
   expect report.ending(game) == "The supply is used up. Ash wins, 1 to 0."
 }
 
 test "the game ends if the ground is bare and the mover has no stone" {
   var game = game_with("-2 +3 +1")
   catches_stone = each(true, false)
-  game.play_all([lay_of("-2 a1"), lay_of("+3 c1 a1"), :let_go])
-  game.play_all([if catches_stone { :grab(:light_stone) } else { :let_go }])
+  game.play_all("-2 a1, +3 c1 a1, pass")
+  game.play_all(if catches_stone { "catch -2" } else { "pass" })
   expect game.is_over() == not catches_stone
   if game.is_over() {
     expect report.ending(game)
@@ -111,7 +99,7 @@ test "the game ends if the ground is bare and the mover has no stone" {
 
 test "with as many pieces, the mason who built higher wins" {
   var game = game_with("-2 -2 -2 -2")
-  game.play_all([lay_of("-2 a1"), lay_of("-2 c1"), lay_of("-2 e1"), lay_of("-2 b2")])
+  game.play_all("-2 a1, -2 c1, -2 e1, -2 b2")
   expect report.ending(game) == "The supply is used up. Ivy wins, 3 to 2."
 }
 
