@@ -1,7 +1,6 @@
-import random
 import ./breakaway
 import ./helpers { wall_of }
-import ./referee { Game }
+import ./history { games_in, random_history }
 
 test "a wall shows its owners, its mortar and its open places" {
   expect of_wall(wall_of("ash -4 a1, ivy +1 c1 a1, ash +2 b2 c1")) == """
@@ -58,10 +57,7 @@ fn check_drawing(drawing: Str, blocks: [Block]) {
 }
 
 test "all through a game, every block and joint is drawn, and no other" (seed: u32) {
-  var rng = random.new(seed)
-  var game = Game.new(edit rng)
-  while rng.choice(game.legal_moves()) is some(move) {
-    game = game.after(move)
+  for game in games_in(random_history(seed)) {
     if game.phase is :first_catch {
       check_drawing(of_breakaway(game.wall, game.rising), game.wall.blocks() + game.rising)
     } else {

@@ -1,5 +1,6 @@
 import ./commands
 import ./helpers { piece_named }
+import ./history { games_in, random_history }
 import ./places
 import ./report
 
@@ -116,20 +117,20 @@ test "a short game has the first pieces of the full supply, and never any others
   seed: Int,
   piece_count: PieceCount,
 ) {
-  var rng = random.new(seed), full_rng = random.new(seed)
-  var game = Game.new(edit rng, piece_count)
-  full = Game.new(edit full_rng)
+  var rng = random.new(seed)
+  full = Game.new(edit rng)
   dealt = full.supply[..piece_count]
-  expect game.supply == dealt
+  played = random_history(seed, piece_count)
+  games = games_in(played)
+  expect games[0].supply == dealt
 
-  while rng.choice(game.legal_moves()) is some(move) {
-    game = game.after(move)
+  for game in games {
     laid = (game.wall.blocks() + game.rising).map(block => block.piece)
     found = game.supply + laid + game.hand(:ash).pieces + game.hand(:ivy).pieces + game.sky
     expect found.sorted_by(piece => piece.pull) == dealt.sorted_by(piece => piece.pull)
   }
 
-  expect game.is_over()
+  expect played.game.is_over()
 }
 
 fn count_allowed_moves(game: Game) -> Int {
@@ -151,11 +152,10 @@ fn count_allowed_moves(game: Game) -> Int {
 
 test "every allowed move is listed, and there's one until the game is over" (seed: u32) {
   var rng = random.new(seed)
-  var game = Game.new(edit rng)
-  while rng.choice(game.legal_moves()) is some(move) {
+  played = random_history(seed)
+  for game in games_in(played) {
     if rng.chance(0.1) { expect game.legal_moves().size == count_allowed_moves(game) }
-    game = game.after(move)
   }
 
-  expect game.is_over()
+  expect played.game.is_over()
 }

@@ -1,4 +1,5 @@
 import random
+import ./history { games_in, random_history }
 import ./referee { game_after, game_with, move_of }
 
 // Returns the lines of a position that are under the ground.
@@ -164,23 +165,21 @@ fn check_catch_prompt(game: Game) {
 }
 
 test "all through a game, what's printed is what the referee has" (seed: u32) {
-  var rng = random.new(seed)
-  var game = Game.new(edit rng)
-  while rng.choice(game.legal_moves()) is some(move) {
-    next = game.after(move)
+  played = random_history(seed)
+  games = games_in(played)
+  for at, step in played.steps {
+    (game, next) = (games[at], games[at + 1])
     check_position(game)
-    if move is :lay(lay) {
+    if step.move is :lay(lay) {
       if not next.rising.is_empty() { check_breakaway(game, lay, next) }
       check_preview(game, lay, next)
     } else {
       check_catch_prompt(game)
     }
-
-    game = next
   }
 
-  (ash, ivy) = (game.wall.score(:ash), game.wall.score(:ivy))
-  expect ending(game).ends_with(
+  (ash, ivy) = (played.game.wall.score(:ash), played.game.wall.score(:ivy))
+  expect ending(played.game).ends_with(
     if ash > ivy {
       ". Ash wins, {ash} to {ivy}."
     } else if ivy > ash {

@@ -1,4 +1,5 @@
 import random
+import ./history { random_history }
 import ./pieces { Piece }
 import ./places
 import ./referee { Lay, Source }
@@ -8,11 +9,9 @@ test "whatever is saved reads back as the same game" (
   piece_count: PieceCount,
   players: [Player; 2],
 ) {
-  var rng = random.new(seed), history = History.new(seed, each(piece_count, set_size))
+  var rng = random.new(seed), history = random_history(seed, each(piece_count, set_size))
   stop = rng.below(60)
-  while history.steps.size < stop and rng.choice(history.game.legal_moves()) is some(move) {
-    history.play(move)
-  }
+  if stop < history.steps.size { history.take_back(stop) }
 
   expect decode(encode(history, players)) == (history, players)
 }
