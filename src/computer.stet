@@ -28,7 +28,7 @@ pub fn choose(game: Game, turns: Turns, edit rng: random.Rng) -> Move? {
   for at, move in moves {
     invariant forecasts.size == at
     invariant every i in 0..at {
-      forecasts[i].move == moves[i] and is_true(game, forecasts[i])
+      forecasts[i].move == moves[i] and foresees_allowed_move(game, forecasts[i])
     }
 
     forecasts.push(Forecast { move, next: game.after(move) })
@@ -69,7 +69,8 @@ pub fn choose(game: Game, turns: Turns, edit rng: random.Rng) -> Move? {
 
 type Forecast { move: Move, next: Game }
 
-spec fn is_true(game: Game, forecast: Forecast) -> Bool {
+// The forecast's move is allowed, and `next` is the game that the referee makes of it.
+spec fn foresees_allowed_move(game: Game, forecast: Forecast) -> Bool {
   is_allowed(game, forecast.move)
     and game.after(forecast.move) returns _
     and forecast.next == game.after(forecast.move)

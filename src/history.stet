@@ -31,8 +31,7 @@ fn start(seed: Int, piece_count: PieceCount) -> Game {
   Game.new(edit rng, piece_count)
 }
 
-// A short game has exactly the first pieces of its seed's full supply, and a full one the whole
-// set.
+// A quick game has just the first pieces of its seed's full supply, and a full one the whole set.
 pub proof fn supply_is_start_of_full(seed: Int, piece_count: PieceCount) {
   claim start(seed, piece_count).supply == start(seed, 29).supply[..piece_count]
   claim every piece: Piece { start(seed, 29).supply.count_of(piece) == piece.copies }
@@ -44,7 +43,7 @@ pub fn History.new(seed: Int, piece_count: PieceCount = set_size) -> History {
   History { seed, piece_count, steps: [], game: start(seed, piece_count) }
 }
 
-pub fn History.is_short(self) -> Bool { @piece_count < set_size }
+pub fn History.is_quick(self) -> Bool { @piece_count < set_size }
 
 pub fn History.play(edit self, move: Move) {
   proved require @game.refusal(move) is none

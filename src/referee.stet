@@ -1,4 +1,5 @@
-// The state of a game, and the one function that changes it.
+// The state of a game, which moves it allows, and what each leads to. No other module can change a
+// game: `Game.after` makes a move in a copy, and returns that.
 must not panic
 
 import random
@@ -45,7 +46,7 @@ pub type Game {
   pub readonly sky: List<Piece>,     // These are gone for good.
   pub readonly mover: Mason,
   pub readonly phase: Phase,
-  left_out: List<Piece>,  // These take no part in a short game.
+  left_out: List<Piece>,  // These take no part in a quick game.
 }
   // No group that is free to rise has more lift than weight.
   claim is_settled(@wall)

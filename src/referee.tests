@@ -113,7 +113,7 @@ test "the wall has room for the whole set" { expect whole_set().size <= place_co
 
 test "a full game has the whole set" { expect whole_set().size == set_size }
 
-test "a short game has the first pieces of the full supply, and never any others" (
+test "a quick game has the first pieces of the full supply, and never any others" (
   seed: Int,
   piece_count: PieceCount,
 ) {

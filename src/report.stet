@@ -10,7 +10,7 @@ import ./referee { Game, Lay, Move, Refusal }
 import ./saved_game { OtherFile }
 import ./wall { Block, worth }
 
-pub const rules = """
+pub const help_text = """
   BRICKS THAT FLOAT AWAY
 
   Ash and Ivy take turns to lay pieces in one wall. Stones (-) weigh it down,
@@ -33,13 +33,13 @@ pub const rules = """
     hint, help, quit
   """
 
-pub fn seed_line(history: History) -> Text {
-  length = if history.is_short() { ", with {history.piece_count} pieces" } else { "" }
+pub fn opening_line(history: History) -> Text {
+  length = if history.is_quick() { ", with {history.piece_count} pieces" } else { "" }
   "Seed {history.seed}{length}."
 }
 
 pub fn closing_line(history: History) -> Text {
-  length = if history.is_short() { " --pieces {history.piece_count}" } else { "" }
+  length = if history.is_quick() { " --pieces {history.piece_count}" } else { "" }
   "For the same supply again, use --seed {history.seed}{length}."
 }
 

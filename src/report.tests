@@ -190,6 +190,8 @@ test "all through a game, what's printed is what the referee has" (seed: u32) {
   )
 }
 
-test "the rules give the commands that keep a game, and the draw on bare ground" {
-  expect rules.contains(each("\n  moves ", "\n  undo ", "\n  save ", "--resume", "on bare ground"))
+test "the help gives the commands that keep a game, and the draw on bare ground" {
+  expect help_text.contains(
+    each("\n  moves ", "\n  undo ", "\n  save ", "--resume", "on bare ground")
+  )
 }

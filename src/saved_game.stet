@@ -20,7 +20,7 @@ pub fn encode(history: History, players: [Player; 2]) -> Text {
 }
 
 pub fn seed_line(history: History) -> Text {
-  length = if history.is_short() { " pieces {history.piece_count}" } else { "" }
+  length = if history.is_quick() { " pieces {history.piece_count}" } else { "" }
   "seed {history.seed}{length}"
 }
 
@@ -99,7 +99,7 @@ table SeedLineMistake | message: Str {
   bad_piece_count     | "Expected from {fewest_pieces} to {set_size} pieces."
 }
 
-// Reads a line such as "seed 20", or "seed 20 pieces 6" for a short game.
+// Reads a line such as "seed 20", or "seed 20 pieces 6" for a quick game.
 fn parse_seed_line(text: Str) -> (Int, PieceCount) {
   lowered = text.lower_ascii()
   words = lowered.words().list()

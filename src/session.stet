@@ -12,7 +12,7 @@ type Action = play(Move) | take_back(at: Size) | quit
 
 pub fn run(edit kept: KeptGame) {
   var input = io.stdin()
-  Console.print("{report.rules}\n\n{report.seed_line(kept.history)}\n")
+  Console.print("{report.help_text}\n\n{report.opening_line(kept.history)}\n")
   Console.print("{report.position(kept.history.game)}\n")
   while not kept.history.game.is_over() {
     mason = kept.history.game.mover
@@ -76,7 +76,7 @@ fn ask(edit kept: KeptGame, edit input: io.Reader) -> Action {
       :undo => Console.print(report.nothing_to_undo)
       :save(name) => Console.print(save(edit kept, name))
       :hint => Console.print(report.hint(replies.hint(game)))
-      :help => Console.print("{report.rules}\n\n{report.position(game)}\n")
+      :help => Console.print("{report.help_text}\n\n{report.position(game)}\n")
       :quit => return :quit
     }
   }

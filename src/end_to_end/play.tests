@@ -157,8 +157,8 @@ test "a hint is a master's move for the position" with scenarios {
 test "help shows the rules and the position again" with scenarios {
   with_program(() => {
     (opening_page, _) = transcript("").cut_text("Ash, lay a piece")
-    (rules, some(position)) = opening_page.cut_text("Seed 20.\n\n") else panic("no seed is printed")
-    expect transcript("help\n").contains("):\n{rules}{position}Ash, lay a piece")
+    (help, some(position)) = opening_page.cut_text("Seed 20.\n\n") else panic("no seed is printed")
+    expect transcript("help\n").contains("):\n{help}{position}Ash, lay a piece")
   })
 }
 
@@ -183,7 +183,7 @@ test "help, hint and try work at a catch, and then it's asked for again" with sc
 
 test "the seed is printed before the first position, in a new or a resumed game" with scenarios {
   with_program(() => {
-    page = "{report.rules}\n\nSeed 20.\n\n{report.position(History.new(20).game)}\n"
+    page = "{report.help_text}\n\nSeed 20.\n\n{report.position(History.new(20).game)}\n"
     expect transcript("save g.txt\n").starts_with(page)
     expect resumed("").starts_with(page)
   })

@@ -6,16 +6,16 @@ import ../report
 // In a game of six pieces, these go from `to_second_catch` to the end.
 const rest_of_six = "catch -3\nhand -3 a1\n-2 c1\n-4 b2\n+2 e1 c1\n"
 
-test "a short game gives its number of pieces, and shows no others" with scenarios {
+test "a quick game gives its number of pieces, and shows no others" with scenarios {
   with_program(() => {
     output = transcript("quit\n", "--pieces 6")
-    expect output.starts_with("{report.rules}\n\nSeed 20, with 6 pieces.\n\n")
+    expect output.starts_with("{report.help_text}\n\nSeed 20, with 6 pieces.\n\n")
     expect output.contains("Sky    0 pieces\nOffer  +3 +3 -3\nThen   -2 -4 +2\n\n")
     expect output.ends_with("\nFor the same supply again, use --seed 20 --pieces 6.\n")
   })
 }
 
-test "a short game ends when its own supply is used up" with scenarios {
+test "a quick game ends when its own supply is used up" with scenarios {
   with_program(() => {
     output = transcript("{to_second_catch}{rest_of_six}", "--pieces 6")
     expect output.contains("Sky    1 piece\nOffer  -2 -4 +2\n\n")
@@ -23,7 +23,8 @@ test "a short game ends when its own supply is used up" with scenarios {
   })
 }
 
-test "a piece that's left out is refused, and a hint plays for the short ending" with scenarios {
+test "a piece that's left out is refused, and a hint plays for a quick game's ending"
+    with scenarios {
   with_program(() => {
     output =
       transcript("-3 a1\n-2 c1 a1\n-4 b2 a1\n+3 e1 c1\n+2 g1 e1\nhint\n+3 a3 b2\n", "--pieces 5")
@@ -33,7 +34,7 @@ test "a piece that's left out is refused, and a hint plays for the short ending"
   })
 }
 
-test "both masons may catch when a short game's last piece launches the wall" with scenarios {
+test "both masons may catch when a quick game's last piece launches the wall" with scenarios {
   with_program(() => {
     output = transcript("{to_second_catch}catch -3\n", "--pieces 3")
     expect output.contains("\nAsh, catch") and output.contains("\nIvy, catch")
@@ -41,7 +42,7 @@ test "both masons may catch when a short game's last piece launches the wall" wi
   })
 }
 
-test "a short game with no stone is a draw at once" with scenarios {
+test "a quick game with no stone is a draw at once" with scenarios {
   with_program(() => {
     outcome = run_command("--seed 9 --pieces 6")
     expect outcome.exit_code == 0 and not outcome.stdout.contains("\nAsh, ")
@@ -96,7 +97,7 @@ test "the usage gives --pieces and its range" with scenarios {
   })
 }
 
-test "a fresh short game's closing line repeats it" with scenarios {
+test "a fresh quick game's closing line repeats it" with scenarios {
   with_program(() => {
     fresh = run_command("--ash apprentice --pieces 8").stdout
     options = fresh.cut_text("again, use ").1?.strip_suffix(".\n") else panic("no closing line")
@@ -104,7 +105,7 @@ test "a fresh short game's closing line repeats it" with scenarios {
   })
 }
 
-test "a short game stays short when it's saved, resumed and taken back" with scenarios {
+test "a quick game stays quick when it's saved, resumed and taken back" with scenarios {
   with_program(() => {
     _ = transcript("save g.txt\n{to_second_catch}save g.txt\n", "--pieces 6")
     expect read_file("g.txt") == "{heading_of_six}{to_second_catch}"

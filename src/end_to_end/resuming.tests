@@ -7,7 +7,7 @@ test "a game resumes between two catches, without its earlier moves being told" 
   with_program(() => {
     _ = transcript("{to_second_catch}SAVE My Game.txt\n")
     output = run_command(`--resume "My Game.txt"`, input: "moves\ncatch -3\n").stdout
-    expect output.starts_with(report.rules) and output.contains("↑")
+    expect output.starts_with(report.help_text) and output.contains("↑")
     expect announcements(output) == ["Ivy catches a -3."]
     expect output.contains("4. Ash catch +3\nIvy, catch one of -3 +3 (")
     expect output.contains("""

@@ -8,8 +8,8 @@ import ../main { heading, to_second_catch, transcript, with_program }
 // The games are few, so that a file is often this game's, or nearly.
 table Supply  | seed: Int | piece_count: Int {
   full        | 20        | 29
-  short       | 20        | 6
-  shorter     | 20        | 5
+  six_pieces  | 20        | 6
+  five_pieces | 20        | 5
   longer_seed | 200       | 29
 }
 
