@@ -212,7 +212,6 @@ pub fn Game.after(self, move: Move) -> Game {
 
 fn Game.play(edit self, move: Move) {
   proved require @refusal(move) is none
-  claim if move is :grab(piece) { rules.makes_catch(old self, piece, self) }
 
   match move {
     :lay(lay) => @lay(lay)
