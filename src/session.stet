@@ -57,6 +57,9 @@ fn ask(edit kept: KeptGame, edit input: io.Reader) -> Action {
     lay_to_undo(kept.history.steps, kept.players) == at
   }
 
+  // A `save` can change what the record remembers, but no command here changes the game.
+  claim identical(kept.history, old kept.history) and kept.players == old kept.players
+
   loop {
     game = kept.history.game
     Console.print(report.prompt(game))
