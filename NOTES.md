@@ -26,7 +26,6 @@ None.
 - The set has 29 pieces: three -4, four -3, eight -2, three +1, four +2 and seven +3.
 - The wall's courses have five or four places. A piece at the end of a long course rests on just one
   other.
-- The whole supply is shown in order, so nothing is hidden from either mason.
 - On bare ground, the supply's first stone is on offer wherever it is, and if it's far back it has
   an Offer line of its own. A stone in a resting hand doesn't prevent the draw there.
 - If a pile has several pieces of the kind that's laid, the first of them is taken.
@@ -36,7 +35,6 @@ None.
 - An apprentice looks one turn ahead, a journeyman two and a master four.
 - A refused line costs no turn. The end of the input is the same as `quit`. Input that can't be read
   exits with 1 at once, with no last try at the record.
-- A finished game has no prompt, so its last move can't be taken back, and only `--record` keeps it.
 - A file's four heading lines come in their order. As in a move, capitals and extra spaces are fine,
   and blank lines are skipped. If the file ends before its heading does, the bad line is the one
   after its last.

@@ -1,7 +1,9 @@
 # Bricks That Float Away
 
-A building duel for the terminal. Two masons, Ash and Ivy, build one wall from heavy stones and
-bricks that pull upward. One added brick can tear a whole section into the sky:
+This is a game for the terminal, which you can play against the computer or a friend. Two masons,
+Ash and Ivy, take turns to build one wall from heavy stones and bricks that pull upward. You win by
+placing your pieces high, and by launching your rival's, since one added brick can tear a whole
+section into the sky:
 
                   ┌─────────────┐
                   │  c3 Ash +3  │
@@ -15,18 +17,122 @@ bricks that pull upward. One added brick can tear a whole section into the sky:
                                 │░ e1 Ash -2 ░│             │░ i1 Ivy -4 ░│
     ────────────────────────────┴─────────────┴─────────────┴─────────────┘
 
-## Running it
+## Your first game
+
+Build the program, and start a game of four pieces in which you play both masons. The seed fixes the
+order of the pieces, so your game will match this one.
 
     stet build
-    tmp/main                           # you are Ash, against a journeyman
-    tmp/main --ivy master              # or apprentice, for an easier game
-    tmp/main --ash master              # watch the computer play itself
-    tmp/main --pieces 8                # a quick game, with from 3 to 29 pieces
-    tmp/main --record game.txt         # save after every move, in a new file
-    tmp/main --resume game.txt         # go on with a saved game
-    tmp/main --ivy human --seed 20     # two people, and a supply that repeats
+    tmp/main --seed 20 --ivy human --pieces 4
 
-In that last game, type `-3 a1`, `+3 c1 a1` and `+3 b2 a1` to see a breakaway.
+It prints a page of help, and then what follows. Type the six lines that are marked with `>`, but
+leave out that mark.
+
+```text
+Seed 20, with 4 pieces.
+
+      a1            c1            e1            g1            i1
+───────────────────────────────────────────────────────────────────────
+Ash    0 points
+Ivy    0 points
+Sky    0 pieces
+Offer  +3 +3 -3
+Then   -2
+
+Ash, lay a piece (such as -3 i1):
+> -3 a1
+Ash lays a -3 stone at a1.
+
+┌─────────────┐
+│░ a1 Ash -3 ░│     c1            e1            g1            i1
+└─────────────┴────────────────────────────────────────────────────────
+Ash    1 point
+Ivy    0 points
+Sky    0 pieces
+Offer  +3 +3 -2
+
+Ivy, lay a piece (such as -2 i1):
+> +3 c1 a1
+Ivy lays a +3 brick at c1, mortared to a1.
+
+             b2
+┌─────────────┬─────────────┐
+│░ a1 Ash -3 ░█  c1 Ivy +3  │     e1            g1            i1
+└─────────────┴─────────────┴──────────────────────────────────────────
+Ash    1 point
+Ivy    1 point
+Sky    0 pieces
+Offer  +3 -2
+
+Ash, lay a piece (such as -2 b2):
+> +3 b2 a1
+Ash lays a +3 brick at b2, mortared to a1.
+Lift 6 beats weight 3, and 3 pieces tear away! Ash loses 3 and Ivy loses 1.
+
+       ┌─────────────┐
+       │  b2 Ash +3  │
+┌──────┴─███──┬──────┴──────┐
+│░ a1 Ash -3 ░█  c1 Ivy +3  │
+└─────────────┴─────────────┘
+    ↑  ↑  ↑       ↑  ↑  ↑
+
+
+───────────────────────────────────────────────────────────────────────
+
+Ash, catch one of -3 +3 (such as catch -3), or pass:
+> catch -3
+Ash catches a -3.
+Ivy, catch one of +3 (such as catch +3), or pass:
+> pass
+Ivy lets it go.
+
+      a1            c1            e1            g1            i1
+───────────────────────────────────────────────────────────────────────
+Ash    0 points, holding -3
+Ivy    0 points
+Sky    2 pieces
+Offer  -2
+
+Ivy, lay a piece (such as -2 i1):
+> -2 c1
+Ivy lays a -2 stone at c1.
+
+              ┌─────────────┐
+      a1      │░ c1 Ivy -2 ░│     e1            g1            i1
+──────────────┴─────────────┴──────────────────────────────────────────
+Ash    0 points, holding -3
+Ivy    1 point
+Sky    2 pieces
+Offer  nothing
+
+The supply is used up. Ivy wins, 1 to 0.
+For the same supply again, use --seed 20 --pieces 4.
+```
+
+A piece is named by its pull, so `-3` is a stone of weight 3 and `+3` is a brick of lift 3. A place
+is named by its column and its course, which is its row of the wall, and the picture names each open
+place. You choose from the pieces on the Offer line, and the Then line shows the rest of the supply
+in order. Here the first brick only balanced the stone, and the second lifted all three away.
+
+## The rules
+
+Ash goes first, and then the masons take turns.
+
+- **Take** one of the first three pieces of the supply, or one from your hand. You can't use your
+  hand on two turns running.
+- **Lay** it on the ground, or anywhere that has no gap under it, up to the seventh course. You may
+  mortar it (█) to one piece beside or under it. A brick has to be mortared.
+- **A rising piece must lift** all that rests on it or is mortared to it. If some group's lift beats
+  its weight, that section floats away.
+- **Catch** one of its pieces into your hand if you like. The mason who set it off chooses first,
+  and then the other does. A piece in a hand scores nothing, and belongs to whoever lays it next.
+- **When the supply runs out,** each piece that you laid scores its height, if it's still in the
+  wall. That's 1 on the ground, and up to 7. The higher score wins.
+- **If the ground is bare,** and the mover has no stone to lay, the game is a draw.
+
+## Commands and options
+
+You can type any of these when it's your turn.
 
 | Type | To |
 |-|-|
@@ -35,23 +141,24 @@ In that last game, type `-3 a1`, `+3 c1 a1` and `+3 b2 a1` to see a breakaway.
 | `hand +3 e1 c1` | do the same with a brick that you caught |
 | `catch -4`, `pass` | catch a piece of a rising section, or let it go |
 | `try +3 e1 c1` | see what a move would do |
-| `moves` | list the moves that stand |
+| `moves` | list the moves that stand, which are those not taken back |
 | `undo` | take back the latest lay by a person, and all that followed it |
 | `save game.txt` | keep the game for later |
-| `hint`, `help`, `quit` | ask a master, read the rules, or leave |
+| `hint` | ask what a master would play |
+| `help` or `?` | see the rules and the position again |
+| `quit` or `q` | leave the game |
 
-## The rules
+With no options, you are Ash in a full game, and the computer is Ivy. It plays as an apprentice, a
+journeyman or a master, from the weakest to the strongest.
 
-- **Take** one of the first three pieces of the supply, or one from your hand. You can't use your
-  hand on two turns running.
-- **Lay** it on the ground, or anywhere that has no gap under it, up to the seventh course. You may
-  mortar it (█) to one piece beside or under it. A brick has to be mortared.
-- **A rising piece must lift** all that rests on it or is mortared to it. If some group's lift beats
-  its weight, that section floats away.
-- **Catch** one of its pieces if you like. The mason who set it off chooses first, then the other.
-- **When the supply runs out,** each piece that you laid scores its height, if it's still in the
-  wall: 1 on the ground, and up to 7. The higher score wins.
-- **If the ground is bare,** and the mover has no stone to lay, the game is a draw.
+    tmp/main                           # Play against a journeyman.
+    tmp/main --ivy apprentice          # Play an easier game.
+    tmp/main --ivy human               # Play against a friend.
+    tmp/main --ash master              # Watch the computer play itself.
+    tmp/main --seed 20                 # Get the same supply each time.
+    tmp/main --pieces 8                # Play a quick game.
+    tmp/main --record game.txt         # Save after every move, in a new file.
+    tmp/main --resume game.txt         # Go on with a saved game.
 
 ## A quick game
 
@@ -82,8 +189,7 @@ exists, unless that's the one being resumed: `--resume game.txt --record game.tx
 
 Once play has begun, a record only writes if its file is missing, or holds exactly what this run
 last wrote there, by recording or by `save`. Otherwise it leaves the file alone and warns you. Play
-goes on, and each later move or undo looks again. Two writes in the same instant aren't told apart,
-so one of them can be lost.
+goes on, and each later move or undo looks again.
 
 If the record is behind at `quit`, the end of the input or the end of the game, it's tried once more
 by the same rule. If that fails too, you're told that it's incomplete, and the exit code is 1.
@@ -93,7 +199,20 @@ change the seats, but `--seed` and `--pieces` are refused. You may edit the file
 allowed move as you would type it. If a line is wrong, you're told its number and why, and nothing
 is played.
 
+## Limits
+
+- A file that's cut within its last line can resume with that move's mortar missing. For example,
+  `-2 e1 c1` cut to `-2 e1` is still a move, so there's no warning.
+- A finished game has no prompt, so you can't `undo` or `save` it, and only `--record` keeps it.
+- `--resume` reads a whole file, and `save` a whole seed line, however large it is.
+- An odd number of pieces can favour Ash. In 200 games between journeymen, Ash led by 103 wins to 14
+  with 7 pieces, and trailed by 44 to 54 with 8.
+- Two writes to a record's file in the same instant aren't told apart, so one of them can be lost.
+
 ## What's proved
+
+`stet prove` shows that each of these holds for every input, and not just for those that a test
+tries.
 
 The referee is the code that allows and makes each move, both in play and in the computer's
 forecasts. src/rules.stet states the rules that it's proved to follow, in a game of any length.
@@ -124,48 +243,52 @@ forecasts. src/rules.stet states the rules that it's proved to follow, in a game
   src/full_search.stet defines this.
 - The referee never panics. The computer's search ends, and doesn't panic if the stack holds out.
 - After any move, undo or resume, the game is just what you'd get by playing the moves that stand
-  from the start, and each of them is allowed. That a resume gets the seed, the number of pieces, the
-  players and the moves that were saved is only tested.
+  from the start, and each of them is allowed.
 - An undo picks the latest lay by a mason whom a person now plays. Taking a move back leaves just
   the moves before it.
 - The same seed, number of pieces, moves and strength draw the same reply from the computer.
 - Files are only written by Stet's `io.save` and `io.save_new`. Those are trusted to leave the
   earlier file whole if they fail or are interrupted.
-- `save` checks a file before it replaces it. That the check only passes this game's first line,
-  seed and number of pieces is only tested.
+- `save` only replaces a file that has just passed its check.
 - Once play has begun, a record only writes after it has found its file missing, or holding just the
-  text that it remembers writing. That it remembers the right text is only tested.
-- A recorded game only exits with 0 if that text is the game as it stands. That a record does write
-  whenever it may is only tested.
+  text that it remembers writing.
+- A recorded game only exits with 0 if the text that it remembers is the game as it stands.
 
-It's only tested that the move that's made is the one that you typed or the computer picked, that
-`undo` goes back to the lay that it picked, and that what's printed is what happened. The proofs
-don't rule out a panic while a game is read or printed, or a slow search.
+The build also refuses any module but the referee that tears a wall, and any but src/storage.stet
+and its parts that writes a file.
 
 ## What's only tested
 
-- How far each strength and a hint look ahead, who sits in which seat, and that the computer would
-  rather catch than pass.
-- All that's printed. Through random games, each block and joint, the offer, the supply's order,
-  the hands, the scores, each breakaway's losses, `try` and the ending are compared with the
-  referee's state, at catches too.
-- Reading commands and options, the reason that's given for a refusal, and that a seed repeats a
-  game while fresh games differ.
-- That `--pieces` gives the game its number, and that `--pieces 29` prints and records just what
-  leaving it out does.
-- That whatever is saved resumes as the same game. Every possible move is read back from its line,
-  random games of any length are read back whole, and a full and a quick game are each resumed from
-  every move of their records. Names with quotes, dashes and odd bytes are saved to, and resumed by
-  the name that's told.
-- That `save` reads a seed line as `--resume` does.
-- Which files `--resume` and `--record` refuse, and that a record follows each move and undo. A
-  record is also put through a full disk, kills and power cuts, and two games that race to begin it.
-  Its file, its warnings and the exit code are compared with a model, while the file is changed,
-  removed or moved away.
-- The proofs share the program's table of pieces, and its numbering of courses and columns.
+`stet test --scripts` tries each of these on many examples, but none of them is proved.
+
+- The move that's made is the one that you typed or the computer picked, and `undo` goes back to the
+  lay that it picked.
+- Each player sits in the right seat, each strength and a hint look as far ahead as they should, and
+  of equally good moves the computer would rather catch than pass.
+- What's printed is what happened. Through random games, each block and joint, the offer, the
+  supply's order, the hands, the scores, each breakaway's losses, `try` and the ending are compared
+  with the referee's state, at catches too. The first game above is run as it's shown.
+- Commands and options are read rightly, and a refusal gives the right reason. A seed repeats a
+  game, while fresh games differ.
+- `--pieces` gives the game its number, and `--pieces 29` prints and records just what leaving it
+  out does.
+- Whatever is saved resumes with the same seed, number of pieces, players and moves. Every possible
+  move is read back from its line, random games of any length are read back whole, and a full and a
+  quick game are each resumed from every move of their records. Names with quotes, dashes and odd
+  bytes are saved to, and resumed by the name that's told.
+- The check that `save` makes only passes a file with this game's first line, seed and number of
+  pieces, and it reads a seed line as `--resume` does.
+- `--resume` and `--record` refuse the files that they should.
+- A record follows each move and undo, writes whenever it may, and remembers the right text. It's
+  put through a full disk, kills and power cuts, and two games that race to begin it. Its file, its
+  warnings and the exit code are compared with a model, while the file is changed, removed or moved
+  away.
+- The program doesn't panic while it reads or prints a game, and the computer's search isn't slow.
+- The table of pieces, and the numbering of courses and columns, are right. The proofs share them
+  with the program, so they wouldn't notice a slip there.
 
 Two slow models also check the claims themselves. Breakaways are compared with one that tries every
 subset of a wall's pieces, and the computer's choices with a full search of up to four turns.
 
-The build refuses any module but the referee that tears a wall, and any but src/storage.stet that
-writes a file.
+Each module's tests are beside it in src/. Those of the whole program are in src/end_to_end/, with a
+file for each subject, and the scripts in test/ try the built program.

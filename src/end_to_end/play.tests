@@ -8,6 +8,8 @@ import ../main { announcements, resumed, to_second_catch, transcript, with_progr
 import ../pieces { Mason, Piece }
 import ../report
 
+const readme: [u8] = embed "../../README.md"
+
 // Plays the first moves of a game, in which the computer searches `turns` ahead for `seat`. Returns
 // what its rival types, and all that's announced.
 fn opening(seat: Mason, turns: Int) -> (Text, Text) {
@@ -70,6 +72,17 @@ test "one brick tears a section away, and both masons may catch" with scenarios 
       For the same supply again, use --seed 20.
 
       """
+  })
+}
+
+test "README.md's first game runs as it's shown" with scenarios {
+  page = readme.utf8_lossy()
+  example = page.cut_text("```text\n").1?.cut_text("```").0 else panic("there's no example")
+  typed = example.lines().filter_map(line => line.strip_prefix("> ")).join("\n")
+  printed = example.lines().filter(line => not line.starts_with("> ")).join("\n")
+  expect page.contains("tmp/main --seed 20 --ivy human --pieces 4\n")
+  with_program(() => {
+    expect transcript(typed, "--pieces 4") == "{report.help_text}\n\n{printed}\n"
   })
 }
 
