@@ -249,7 +249,7 @@ forecasts. src/rules.stet states the rules that it's proved to follow, in a game
 - The same seed, number of pieces, moves and strength draw the same reply from the computer.
 - Files are only written by Stet's `io.save` and `io.save_new`. Those are trusted to leave the
   earlier file whole if they fail or are interrupted.
-- `save` only replaces a file that has just passed its check.
+- `save` only replaces a file after checking it, and only if it passed.
 - Once play has begun, a record only writes after it has found its file missing, or holding just the
   text that it remembers writing.
 - A recorded game only exits with 0 if the text that it remembers is the game as it stands.
